@@ -1,0 +1,16 @@
+// Short ways for tests to build pages.
+import ./page { Block, Heading, Inline, ItemList, Link, Page, Span, Verbatim }
+
+pub fn page_of(blocks: [Block]) -> Page { Page { blocks } }
+pub fn heading(level: Int, content: [Inline]) -> Block { :heading(Heading { level, content }) }
+pub fn paragraph(content: [Inline]) -> Block { :paragraph(Span { content }) }
+pub fn prose(words: Str) -> Block { paragraph([text(words)]) }
+pub fn bullets(items: [List<Block>]) -> Block { :list(ItemList { ordered: false, items }) }
+pub fn steps(items: [List<Block>]) -> Block { :list(ItemList { ordered: true, items }) }
+pub fn literal(lines: Str) -> Block { :literal(Verbatim { text: lines }) }
+
+pub fn text(words: Str) -> Inline { :text(Verbatim { text: words }) }
+pub fn code(words: Str) -> Inline { :code(Verbatim { text: words }) }
+pub fn bold(content: [Inline]) -> Inline { :bold(Span { content }) }
+pub fn italic(content: [Inline]) -> Inline { :italic(Span { content }) }
+pub fn link(target: Str, content: [Inline]) -> Inline { :link(Link { target, content }) }
