@@ -1,10 +1,11 @@
-"""The help viewer's markup, as the older Python module reads it.
+"""The help viewer's markup, as the older Python module reads and writes it.
 
 The viewer depends on this parser's quirks, so they aren't bugs to mend. It never reports an error:
 whatever it's given means something. A page is the dicts and lists of an article's JSON.
 """
 import re
 import string
+import textwrap
 
 HEADING = re.compile(r"(={1,3})(?:\s|$)")
 MARKER = re.compile(r"([*-]|[0-9]+[.)])(?:\s|$)")
@@ -179,3 +180,45 @@ def _inlines(source):
     for span in spans:
         span.flush()
     return spans[0].content
+
+
+def write(page, width):
+    """The old writer. It has one spelling for everything, escapes only stars, and wraps anywhere."""
+    return "".join(line + "\n" for line in _write_blocks(page["blocks"], width))
+
+
+def _write_blocks(blocks, width):
+    lines = []
+    for block in blocks:
+        if lines:
+            lines.append("")
+        if block["type"] == "heading":
+            lines.append("=" * block["level"] + " " + _write_inlines(block["content"]))
+        elif block["type"] == "literal":
+            lines += [FENCE_OPEN, *block["text"].split("\n"), FENCE_CLOSE]
+        elif block["type"] == "paragraph":
+            for part in _write_inlines(block["content"]).split("\n"):
+                lines += textwrap.wrap(part, max(width, 1))
+        else:
+            for number, item in enumerate(block["items"], 1):
+                marker = f"{number}. " if block.get("ordered") else "* "
+                first, *rest = _write_blocks(item, width - len(marker)) or [""]
+                lines += [marker + first, *("  " + line if line else "" for line in rest)]
+    return lines
+
+
+def _write_inlines(content):
+    return "".join(map(_write_inline, content))
+
+
+def _write_inline(node):
+    if node["type"] == "text":
+        return node["text"].replace("*", "\\*")
+    if node["type"] == "code":
+        return f"`{node['text']}`"
+    if node["type"] == "break":
+        return "\\\n"
+    inner = _write_inlines(node["content"])
+    if node["type"] == "link":
+        return f"[[{node['target']}|{inner}]]"
+    return f"*{inner}*" if node["type"] == "bold" else f"_{inner}_"

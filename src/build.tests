@@ -1,8 +1,8 @@
 // Short ways for tests to build pages.
-import ./page { Block, Heading, Inline, ItemList, Link, Page, Span, Verbatim }
+import ./page { Block, Heading, Inline, ItemList, Level, Link, Page, Span, Verbatim }
 
 pub fn page_of(blocks: [Block]) -> Page { Page { blocks } }
-pub fn heading(level: Int, content: [Inline]) -> Block { :heading(Heading { level, content }) }
+pub fn heading(level: Level, content: [Inline]) -> Block { :heading(Heading { level, content }) }
 pub fn paragraph(content: [Inline]) -> Block { :paragraph(Span { content }) }
 pub fn prose(words: Str) -> Block { paragraph([text(words)]) }
 pub fn bullets(items: [List<Block>]) -> Block { :list(ItemList { ordered: false, items }) }

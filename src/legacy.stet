@@ -6,8 +6,31 @@ import ./page { Page }
 // Pages cross as JSON, which is the form that the old module has always worked on.
 pub port Helpmark {
   parse(markup: Str) readonly -> Text fails glue.LibraryError
+  write(page: Str, width: Int) readonly -> Text fails glue.LibraryError
 }
 
 // Returns the page that the help viewer would show. It fails only if the markup nests too deeply,
 // for Python or for an article's JSON.
 pub fn parse(markup: Str) -> Page { Page.from_json(Helpmark.parse(markup)) }
+
+// Returns what the old, careless writer makes of a page.
+pub fn write(page: Page, width: Int) -> Text { Helpmark.write(json.encode_deep(page), width) }
+
+// What becomes of a page on its way through the old parser.
+pub type Outcome = intact | damaged(first_block: Size) | failed(reason: Text)
+
+// Says whether the old parser reads `markup` as `page`.
+pub fn read_back(page: Page, markup: Str) -> Outcome {
+  shown = parse(markup) catch e { return :failed("{e}") }
+  meant = page.tidied()
+  if shown == meant { return :intact }
+
+  var at: Size = 0
+  while at < meant.blocks.size and shown.blocks.get(at) == meant.blocks[at] { at += 1 }
+  :damaged(at)
+}
+
+pub fn try_old_writer(page: Page, width: Int) -> Outcome {
+  markup = write(page, width) catch e { return :failed("{e}") }
+  read_back(page, markup)
+}

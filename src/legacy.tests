@@ -1,6 +1,6 @@
 // These pin down the old parser, quirks included, since the writer is built on them.
 import ./build {
-  bold, bullets, code, heading, italic, link, literal, paragraph, prose, steps, text,
+  bold, bullets, code, heading, italic, link, literal, page_of, paragraph, prose, steps, text,
 }
 
 test "headings have three levels, and lose their closing marks" {
@@ -63,4 +63,38 @@ test "white space collapses, tabs are expanded, and odd line endings end lines" 
 test "markup that nests too deeply is a failure, and not a crash" {
   expect parse("[b:".repeat(200)) fails json.Error { .. }
   expect parse(each("[b:", "* ").repeat(5000)) fails glue.LibraryError { .. }
+}
+
+test "the old writer gets an ordinary page through" {
+  page = page_of([
+    heading(1, [text("Sign in")]),
+    steps([[paragraph([text("Open "), bold([text("Settings")]), text(" on your phone.")])]]),
+    bullets([[prose("a"), bullets([[paragraph([link("faq", [code("b")])])]])]]),
+    literal("  c"),
+  ])
+  expect write(page, 20)
+    == "= Sign in\n\n1. Open *Settings*\n  on your phone.\n\n* a\n\n  * [[faq|`b`]]\n\n\{\{\{\n  c\n}}}\n"
+  expect try_old_writer(page, 20) == :intact
+}
+
+test "the old writer damages awkward pages" {
+  block = each(
+    prose("Open daily from nine - five"),
+    prose("Edit __init__.py"),
+    paragraph([bold([text("un")]), text("do")]),
+    paragraph([code("echo `date`")]),
+    literal("a\n}}}\nb"),
+    steps([[literal("  indented")]]),
+  )
+  expect try_old_writer(page_of([prose("Fine."), block]), 20) == :damaged(1)
+}
+
+test "a block that's missing or extra is damage" {
+  page = page_of([prose("a"), prose("b")])
+  expect read_back(page, "a") == :damaged(1)
+  expect read_back(page, "a\n\nb\n\nc") == :damaged(2)
+}
+
+test "an exception in the old module is a failure of that page" {
+  expect try_old_writer(page_of([prose("[b:".repeat(5000))]), 20) is :failed(_)
 }

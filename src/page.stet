@@ -4,7 +4,8 @@ import json { Json }
 pub data Page { blocks: List<Block> }
 
 pub type Block = heading(Heading) | paragraph(Span) | list(ItemList) | literal(Verbatim)
-pub data Heading { level: Int, content: List<Inline> }
+pub type Level = Int where 1 <= it <= 6  // as in HTML
+pub data Heading { level: Level, content: List<Inline> }
 pub data ItemList { ordered: Bool = false, items: List<List<Block>> }
 
 pub type Inline =
