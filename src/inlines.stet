@@ -1,0 +1,130 @@
+// Spells the content of a paragraph or a heading as words of markup. Any two of the words may be
+// separated by a space or by the end of a line, and the old parser reads either as one space.
+import ./page { Inline, Link }
+import ./spelling
+
+const inline_break = "[br]"
+
+table Style | mark: Str | opener: Str {
+  bold      | "*"       | "[b:"
+  italic    | "_"       | "[i:"
+}
+
+type Speller {
+  is_one_line: Bool,
+  runs: List<List<Text>> = [],  // the runs that a line break has ended
+  words: List<Text> = [],       // the finished words of this run
+  word: Text = "",
+}
+
+// Returns the runs of words between a tidied paragraph's line breaks. Each has to start a line.
+pub fn paragraph_runs(content: [Inline]) -> List<List<Text>> {
+  // A paragraph needs some markup in order to exist.
+  if content.is_empty() { return [[spelling.verbatim("")]] }
+
+  var speller = Speller { is_one_line: false }
+  if content.last() is some(:line_break) {
+    // A backslash isn't a break unless another line follows it.
+    speller.add_content(content[..content.size - 1], closer: "")
+    speller.word.add(inline_break)
+  } else {
+    speller.add_content(content, closer: "")
+  }
+
+  speller.runs + [speller.finished_words()]
+}
+
+// Returns the words of a tidied heading, which all have to go on one line.
+pub fn heading_words(content: [Inline]) -> List<Text> {
+  var speller = Speller { is_one_line: true }
+  speller.add_content(content, closer: "")
+  speller.finished_words()
+}
+
+fn Speller.finished_words(self) -> List<Text> {
+  if not @word.is_empty() { return @words + [@word] }
+
+  // The content ended with a space, which the parser would strip.
+  var words = @words
+  if edit words.last() is some(last) { last.add(spelling.verbatim(" ")) }
+  words
+}
+
+// `closer` is the markup that will end the innermost open span.
+fn Speller.add_content(edit self, content: [Inline], closer: Str) {
+  for at, inline in content { @add_inline(inline, content.get(at + 1), closer) }
+}
+
+fn Speller.add_inline(edit self, inline: Inline, next: read Inline?, closer: Str) {
+  match inline {
+    :text(plain) => @add_text(plain.text, in_brackets: closer.starts_with("]"))
+    :code(code) => @word.add(spelling.code_span(code.text) else panic("the code has a spelling"))
+    :bold(span) => @add_styled(:bold, span.content, next, closer)
+    :italic(span) => @add_styled(:italic, span.content, next, closer)
+    :link(link) => @add_link(link)
+    :line_break => @add_break()
+  }
+}
+
+fn Speller.add_text(edit self, text: Str, in_brackets: Bool) {
+  var rest = text
+  while not rest.is_empty() {
+    after_spaces = rest.trim_start_chars(" ")
+    @add_spaces(rest.size - after_spaces.size)
+    (word, _) = after_spaces.cut(' ')
+    @word.add(spelling.plain_word(word, in_brackets))
+    rest = after_spaces[word.size..]
+  }
+}
+
+// The parser keeps only the first space of a run, and none at the start of a line.
+fn Speller.add_spaces(edit self, count: Int) {
+  var left = count
+  if left > 0 and not @word.is_empty() {
+    @end_word()
+    left -= 1
+  }
+
+  if left > 0 { @word.add(spelling.verbatim(" ".repeat(left))) }
+}
+
+fn Speller.end_word(edit self) { @words.push(replace(edit @word, "")) }
+
+fn Speller.add_break(edit self) {
+  if @is_one_line { return @word.add(inline_break) }
+
+  @word.add(`\`)
+  @end_word()
+  @runs.push(replace(edit @words, []))
+}
+
+fn Speller.add_styled(edit self, style: Style, content: [Inline], next: read Inline?, outer: Str) {
+  touches_word = spelling.is_word_byte(@word.bytes.last())
+    or (next is some(:text(after)) and spelling.is_word_byte(after.text.get(0)))
+  can_use_marks = not touches_word and has_solid_edges(content) and outer != style.mark
+  (opener, closer) = if can_use_marks { (style.mark, style.mark) } else { (style.opener, "]") }
+
+  @word.add(opener)
+  @add_content(content, closer)
+  @word.add(closer)
+}
+
+// A star or an underscore only works with no white space on its inner side.
+fn has_solid_edges(content: [Inline]) -> Bool {
+  first = content.first() else return false
+  last = content.last() else return false
+  not (first is :text(start) and start.text.starts_with(" "))
+    and not (last is :text(end) and end.text.ends_with(" "))
+    and last is not :line_break
+}
+
+fn Speller.add_link(edit self, link: Link) {
+  target = spelling.link_target(link.target) else panic("the target has a spelling")
+  @word.add("[[{target}")
+  if not (link.content is [:text(label)] and label.text == link.target) {
+    @word.add("|")
+    @add_content(link.content, closer: "]]")
+  }
+
+  @word.add("]]")
+}

@@ -1,0 +1,50 @@
+// Finds a safe spelling for one word, code span or link target. Each prefers the plainest one.
+
+// Python's white space, which the old parser collapses and strips.
+pub fn is_space(c: Char) -> Bool {
+  Int(c) is 0x09..=0x0d | 0x1c..=0x20 | 0x85 | 0xa0 | 0x1680 | 0x2000..=0x200a | 0x2028 | 0x2029
+    | 0x202f | 0x205f | 0x3000
+}
+
+// A star or an underscore neither opens a span after one of these, nor closes a span before one.
+pub fn is_word_byte(byte: u8?) -> Bool { byte is some('a'..='z' | 'A'..='Z' | '0'..='9') }
+
+// Nothing inside a verbatim span is markup. Its own closer is written across two spans.
+pub fn verbatim(text: Str) -> Text { "[=" + text.replace("=]", "==][=]") + "=]" }
+
+// Whether a word has something that the parser could misread, and that a backslash can't escape.
+fn needs_verbatim(word: Str, in_brackets: Bool) -> Bool {
+  // A brace at the end could pair up with the opener of a code span that follows.
+  if word.has('`') or word.contains(`{{`) or word.ends_with(`{`) { return true }
+  if in_brackets and word.has(']') { return true }
+
+  for at, byte in word.bytes {
+    if byte == '_' and not (is_word_byte(word.get(at - 1)) and is_word_byte(word.get(at + 1))) {
+      return true
+    }
+  }
+
+  word.chars.any(is_space)
+}
+
+// `in_brackets` says that the innermost open span is closed by a bracket.
+pub fn plain_word(word: Str, in_brackets: Bool) -> Text {
+  if needs_verbatim(word, in_brackets) { return verbatim(word) }
+  word.replace(`\`, `\\`).replace("*", `\*`).replace("[", `\[`)
+}
+
+// Code has no escapes, so it has no spelling if it would end both kinds of span early.
+pub fn code_span(code: Str) -> Text? {
+  if not code.has('`') { return "`{code}`" }
+  if code.contains("}}") or code.ends_with("}") { return none }
+  `{{` + code + `}}`
+}
+
+// A target has no escapes either, so it has no spelling if it needs quotes and contains one.
+pub fn link_target(target: Str) -> Text? {
+  needs_quotes = target.is_empty()
+    or target.starts_with(`"`)
+    or target.chars.any(c => is_space(c) or c is '|' | ']')
+  if not needs_quotes { return target }
+  if target.has('"') { none } else { "\"{target}\"" }
+}
