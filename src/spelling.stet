@@ -1,4 +1,7 @@
-// Finds a safe spelling for one word, code span or link target. Each prefers the plainest one.
+// Finds a safe spelling for one word, code span, link target or literal block, or finds that there
+// is none. Each prefers the plainest one.
+import unicode
+import ./page { Block }
 
 // Python's white space, which the old parser collapses and strips.
 pub fn is_space(c: Char) -> Bool {
@@ -47,4 +50,26 @@ pub fn link_target(target: Str) -> Text? {
     or target.chars.any(c => is_space(c) or c is '|' | ']')
   if not needs_quotes { return target }
   if target.has('"') { none } else { "\"{target}\"" }
+}
+
+pub type LiteralStyle = fenced | indented
+
+fn has_closing_fence(literal: Str) -> Bool {
+  literal.split('\n').any(line => unicode.trim_where(line, is_space) == "}}}")
+}
+
+// A literal block is fenced unless one of its lines would close the fence. Indenting it instead
+// loses blank lines at its ends, and joins it to an indented block or a list that it follows.
+pub fn literal_style(literal: Str, previous: read Block?) -> LiteralStyle? {
+  if not has_closing_fence(literal) { return :fenced }
+
+  (first, _) = literal.cut('\n')
+  last = literal.split('\n').last() else panic("a split has at least one part")
+  if first.chars.all(is_space) or last.chars.all(is_space) { return none }
+
+  match previous {
+    some(:list(_)) => none
+    some(:literal(before)) if has_closing_fence(before.text) => none
+    else => :indented
+  }
 }

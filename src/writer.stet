@@ -1,0 +1,82 @@
+// Lays a page's blocks out as lines of markup.
+import ./inlines
+import ./page { Block, Heading, Inline, ItemList, Page }
+import ./spelling
+import ./wrap
+
+// Paragraphs are wrapped to `width` characters, including their indent.
+pub fn write(page: Page, width: Int) -> Text {
+  block_lines(page.tidied().blocks, width).map(line => line + "\n").join("")
+}
+
+fn block_lines(blocks: [Block], width: Int, in_item: Bool = false) -> List<Text> {
+  var lines = List<Text>(), is_alternate = false
+  for at, block in blocks {
+    previous = blocks.get(at - 1)
+
+    // A sublist goes right under the paragraph that introduces it.
+    is_tight = in_item and block is :list(_) and previous is some(:paragraph(_))
+    if at > 0 and not is_tight { lines.push("") }
+
+    match block {
+      :heading(heading) => lines.push(heading_line(heading))
+      :paragraph(span) => lines.append(paragraph_lines(span.content, width))
+      :literal(literal) => lines.append(literal_lines(literal.text, previous))
+      :list(list) => {
+        // Two lists in a row are read as one if they have the same kind of marker.
+        is_alternate =
+          previous is some(:list(before)) and before.ordered == list.ordered and not is_alternate
+        lines.append(list_lines(list, is_alternate, width))
+      }
+    }
+  }
+
+  lines
+}
+
+fn heading_line(heading: Heading) -> Text {
+  marks = "=".repeat(heading.level)
+  var words = [marks] + inlines.heading_words(heading.content)
+
+  // The parser drops one run of closing marks, so a title that ends in some needs its own.
+  if words.size > 2 and words[words.size - 1].trim_chars("=").is_empty() { words.push(marks) }
+  words.join(" ")
+}
+
+fn paragraph_lines(content: [Inline], width: Int) -> List<Text> {
+  inlines.paragraph_runs(content).flat_map(words => wrap.lines(words, width))
+}
+
+fn literal_lines(literal: Str, previous: read Block?) -> List<Text> {
+  lines = literal.split('\n').map(line => "{line}")
+  match spelling.literal_style(literal, previous) else panic("the literal block has a spelling") {
+    :fenced => [`{{{`] + lines + ["}}}"]
+    :indented => lines.map(line => indented(line, 4))
+  }
+}
+
+fn list_lines(list: ItemList, is_alternate: Bool, width: Int) -> List<Text> {
+  var lines = List<Text>()
+  for at, item in list.items {
+    marker = item_marker(list.ordered, is_alternate, at + 1)
+    indent = marker.size + 1
+    body = block_lines(item, width - indent, in_item: true)
+    if body.is_empty() { lines.push(marker) }
+    for row, line in body {
+      lines.push(if row == 0 { "{marker} {line}" } else { indented(line, indent) })
+    }
+  }
+
+  lines
+}
+
+table item_marker(is_ordered: Bool, is_alternate: Bool, number: Int) -> Text {
+  false | false | _ => "*"
+  false | true  | _ => "-"
+  true  | false | _ => "{number}."
+  true  | true  | _ => "{number})"
+}
+
+fn indented(line: Str, columns: Int) -> Text {
+  if line.is_empty() { "" } else { " ".repeat(columns) + line }
+}

@@ -1,0 +1,59 @@
+import ./build { bullets, heading, literal, page_of, paragraph, prose, steps, text }
+import ./legacy
+
+// Returns the blocks' markup, after checking that the old parser reads it back.
+fn written(blocks: [Block], width: Int = 72) -> Text {
+  markup = write(page_of(blocks), width)
+  expect legacy.parse(markup) == page_of(blocks).tidied()
+  markup
+}
+
+test "nested lists are indented, and wrapped to what's left of the width" {
+  sublist = bullets([[prose("open from nine - five")], []])
+  expect written([steps([[prose("Call us"), sublist, prose("or write")], [prose("Wait")]])], 19)
+    == """
+      1. Call us
+         * open from
+           nine - five
+         *
+
+         or write
+      2. Wait
+
+      """
+}
+
+test "the indent grows with the item's number" {
+  markup = written([steps(List.filled(100, [literal(" a")]))])
+  expect markup.ends_with("99. \{\{\{\n     a\n    }}}\n100. \{\{\{\n      a\n     }}}\n")
+}
+
+test "lists in a row take turns with their markers" {
+  item = [prose("a")]
+  expect written([bullets([item]), bullets([item]), bullets([item]), steps([item]), steps([item])])
+    == "* a\n\n- a\n\n* a\n\n1. a\n\n1) a\n"
+}
+
+test "an item may begin with any block, or with text that looks like one" {
+  expect written([
+    bullets([[bullets([[]])], [heading(1, [text("a")])], [literal("}}}")], [prose("- a")]]),
+  ]) == "* *\n* = a\n*     }}}\n* [=-=] a\n"
+}
+
+test "a heading stays on one line, and keeps marks at its end" {
+  expect written([heading(2, [text("a long title")])], 5) == "== a long title\n"
+  expect written([heading(2, [text("Use =")])]) == "== Use = ==\n"
+  expect written([heading(1, [text("=")]), heading(3, [])]) == "= =\n\n===\n"
+}
+
+test "a literal block is fenced, or indented if it has a closing fence" {
+  expect written([literal("\n* a \n")]) == "\{\{\{\n\n* a \n\n}}}\n"
+  expect written([literal("a\n\n }}}")]) == "    a\n\n     }}}\n"
+  expect written([literal("a"), literal("}}}")]) == "\{\{\{\na\n}}}\n\n    }}}\n"
+}
+
+test "a marker is safe after a line break, or when it's split between texts" {
+  expect written([paragraph([text("a"), :line_break, text("1"), text(". b")])]) == "a\\\n[=1.=] b\n"
+}
+
+test "an empty page is an empty file" { expect written([]) == "" }
