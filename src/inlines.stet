@@ -58,7 +58,7 @@ fn Speller.add_content(edit self, content: [Inline], closer: Str) {
 fn Speller.add_inline(edit self, inline: Inline, next: read Inline?, closer: Str) {
   match inline {
     :text(plain) => @add_text(plain.text, in_brackets: closer.starts_with("]"))
-    :code(code) => @word.add(spelling.code_span(code.text) else panic("the code has a spelling"))
+    :code(code) => @word.add(spelling.code_span(code.text) else panic("an obstacle was missed"))
     :bold(span) => @add_styled(:bold, span.content, next, closer)
     :italic(span) => @add_styled(:italic, span.content, next, closer)
     :link(link) => @add_link(link)
@@ -119,7 +119,7 @@ fn has_solid_edges(content: [Inline]) -> Bool {
 }
 
 fn Speller.add_link(edit self, link: Link) {
-  target = spelling.link_target(link.target) else panic("the target has a spelling")
+  target = spelling.link_target(link.target) else panic("an obstacle was missed")
   @word.add("[[{target}")
   if not (link.content is [:text(label)] and label.text == link.target) {
     @word.add("|")

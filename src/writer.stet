@@ -1,11 +1,17 @@
 // Lays a page's blocks out as lines of markup.
 import ./inlines
+import ./obstacles { Obstacle }
 import ./page { Block, Heading, Inline, ItemList, Page }
 import ./spelling
 import ./wrap
 
+pub data Inexpressible { obstacles: List<Obstacle> }
+
 // Paragraphs are wrapped to `width` characters, including their indent.
 pub fn write(page: Page, width: Int) -> Text {
+  found = obstacles.find(page)
+  if not found.is_empty() { fail Inexpressible { obstacles: found } }
+
   block_lines(page.tidied().blocks, width).map(line => line + "\n").join("")
 }
 
@@ -49,7 +55,7 @@ fn paragraph_lines(content: [Inline], width: Int) -> List<Text> {
 
 fn literal_lines(literal: Str, previous: read Block?) -> List<Text> {
   lines = literal.split('\n').map(line => "{line}")
-  match spelling.literal_style(literal, previous) else panic("the literal block has a spelling") {
+  match spelling.literal_style(literal, previous) else panic("an obstacle was missed") {
     :fenced => [`{{{`] + lines + ["}}}"]
     :indented => lines.map(line => indented(line, 4))
   }

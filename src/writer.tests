@@ -57,3 +57,7 @@ test "a marker is safe after a line break, or when it's split between texts" {
 }
 
 test "an empty page is an empty file" { expect written([]) == "" }
+
+test "a page with an obstacle gets no markup" {
+  expect write(page_of([prose("a"), bullets([])]), 72) fails Inexpressible { .. }
+}
