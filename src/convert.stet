@@ -1,0 +1,40 @@
+// Turns one article's file into a help page's file.
+import io
+import ./legacy { Outcome }
+import ./obstacles { Obstacle }
+import ./page { Page }
+import ./writer
+
+// Why a page wasn't written.
+pub type Problem =
+  | unreadable(reason: Text)
+  | inexpressible(List<Obstacle>)
+  | not_read_back(Outcome)  // Only a bug in the writer leads here.
+  | unsaved(reason: Text)
+
+pub data Conversion {
+  old_writer: Outcome?,  // This is none if the article couldn't be read.
+  problem: Problem?,
+}
+
+pub fn convert(article: Path, output: Path, width: Int) -> Conversion {
+  page = read_article(article) catch problem { return Conversion { old_writer: none, problem } }
+  old_writer = legacy.try_old_writer(page, width)
+  publish(page, output, width) catch problem { return Conversion { old_writer, problem } }
+  Conversion { old_writer, problem: none }
+}
+
+fn read_article(article: Path) -> Page {
+  source = io.read(article) catch e { fail Problem.unreadable(e.unquoted()) }
+  Page.from_json(source) catch e { fail Problem.unreadable("{e}") }
+}
+
+fn publish(page: Page, output: Path, width: Int) {
+  markup = writer.write(page, width) catch e { fail Problem.inexpressible(e.obstacles) }
+
+  // The writer only has its own idea of the old parser, so the real one gets the last word.
+  outcome = legacy.read_back(page, markup)
+  if outcome is not :intact { fail Problem.not_read_back(outcome) }
+
+  io.save(output, markup) catch e { fail Problem.unsaved(e.unquoted()) }
+}

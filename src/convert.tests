@@ -1,0 +1,37 @@
+import system { FakeDisk }
+
+fn article(words: Str) -> List<u8> {
+  concat([
+    `{"blocks": [{"type": "paragraph", "content": [{"type": "text", "text": "`,
+    words,
+    `"}]}]}`,
+  ])
+}
+
+fn articles() -> FakeDisk {
+  var disk = FakeDisk.new()
+  disk.files["dash"] = article("- a")
+  disk.files["tab"] = article(`a\tb`)
+  disk
+}
+
+with Fs, Disk, FileInfo, FileControl = articles()
+
+test "a page that the old writer damages is saved intact" {
+  expect convert("dash", "out", 72) == Conversion { old_writer: :damaged(0), problem: none }
+  expect io.read_text("out") == "[=-=] a\n"
+}
+
+test "a page that's missing or can't be expressed isn't saved" {
+  expect convert("missing", "out", 72)
+    is Conversion { old_writer: none, problem: some(:unreadable(_)) }
+  expect convert("tab", "out", 72).problem is some(:inexpressible([_]))
+  expect not io.exists("out")
+}
+
+test "a page isn't saved if the parser reads it as anything else" {
+  page = read_article("dash")
+  legacy.Helpmark.parse.answer_next(each(`{"blocks": []}`, "not a page"))
+  expect publish(page, "out", 72) fails :not_read_back(_)
+  expect not io.exists("out")
+}
