@@ -1,20 +1,63 @@
-// helpwriter ARTICLE
+// helpwriter ARTICLES OUT [--width N]
 //
-// Checks that a file holds a support article.
+// Writes each ARTICLES/NAME.json as OUT/NAME.help, and prints which pages the old writer and the
+// new one get through the old parser intact.
 import cli
 import io
-import ./page { Page }
+import printf
+import ./convert
+import ./report { Row }
 
-// Checks a support article.
-data Options { article: cli.File }
+type Width = Int where it >= 1, "must be at least 1"
 
-Options is cli.Cli { article as "ARTICLE" }
+// Writes a folder of support articles in the help viewer's markup.
+data Options {
+  articles: cli.File,  // the folder of NAME.json files
+  out: cli.File,       // the folder for NAME.help files
+  width: Width = 72,   // wrap paragraphs at N characters
+}
+
+Options is cli.Cli {
+  articles as "ARTICLES", out as "OUT", width as "-w --width N"
+}
+
+fn complain(file_name: Str, message: Str) {
+  io.print_error(printf.replace_control_chars("{file_name}: {message}"))
+}
+
+// Fails only if one of the two folders can't be used.
+fn convert_folder(articles: Path, out: Path, width: Width) -> List<Row> {
+  file_names = io.list_names(articles)
+  io.make_folders(out)
+  earlier_files = Set.of(io.list_names(out))
+
+  var rows = List<Row>()
+  for file_name in file_names {
+    page = file_name.strip_suffix(".json") else continue
+    output_name = "{page}.help"
+    conversion = convert.convert("{articles}/{file_name}", "{out}/{output_name}", width)
+    if conversion.problem is some(problem) {
+      for message in report.messages(problem) { complain(file_name, message) }
+      if problem is not :unsaved(_) and earlier_files.has(output_name) {
+        complain(file_name, "an earlier {output_name} is still there")
+      }
+    }
+
+    rows.push(Row { page, conversion })
+  }
+
+  rows
+}
 
 fn main() -> u8 {
   options = cli.read<Options>("helpwriter") catch e { return cli.report(e) }
-  _ = Page.from_json(io.read(options.article.path())) catch e {
-    return io.report(1, "helpwriter: {e}")
+  rows = convert_folder(options.articles.path(), options.out.path(), options.width) catch e {
+    return io.report(2, "helpwriter: {e}")
   }
 
-  0
+  io.write_stdout(report.comparison(rows)) catch e {
+    return io.report(3, "helpwriter: the report is incomplete: {e}")
+  }
+
+  if rows.all(row => row.conversion.problem is none) { 0 } else { 1 }
 }

@@ -1,6 +1,35 @@
 #!/bin/sh
-# Tests the built program, $PROGRAM. It runs in an empty folder.
+# Runs the built program, $PROGRAM, on the example articles. It starts in an empty folder.
 set -eu
+project=$(dirname "$0")/..
 
-echo '{"blocks": []}' > empty.json
-"$PROGRAM" empty.json
+code=0
+"$PROGRAM" "$project/examples" help > report 2> errors || code=$?
+test "$code" = 1
+
+diff - report <<'END'
+page       old writer            new writer
+hours      damaged at blocks[1]  intact
+makefile   damaged at blocks[1]  not written
+sign-in    intact                intact
+templates  damaged at blocks[1]  intact
+
+Of 4 pages, the old writer gets 1 through intact, and the new writer 3.
+END
+
+diff - errors <<'END'
+makefile.json: blocks[1].text, line 2, character 1: a tab would turn into spaces
+END
+
+test ! -e help/makefile.help
+diff - help/templates.help <<'END'
+= Templates
+
+1. Create [b:sub]folders, each with an [=__init__.py.=]
+   * Stamp them with {{echo `date`}}.
+2. Add a raw field:
+
+       {{{
+         name
+       }}}
+END
