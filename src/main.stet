@@ -21,8 +21,9 @@ Options is cli.Cli {
   articles as "ARTICLES", out as "OUT", width as "-w --width N"
 }
 
-fn complain(file_name: Str, message: Str) {
-  io.print_error(printf.replace_control_chars("{file_name}: {message}"))
+fn complain(file_name: Str, messages: [Text]) {
+  lines = messages.map(message => printf.replace_control_chars("{file_name}: {message}"))
+  io.print_error(lines.join("\n"))
 }
 
 // Fails only if one of the two folders can't be used.
@@ -37,9 +38,9 @@ fn convert_folder(articles: Path, out: Path, width: Width) -> List<Row> {
     output_name = "{page}.help"
     conversion = convert.convert("{articles}/{file_name}", "{out}/{output_name}", width)
     if conversion.problem is some(problem) {
-      for message in report.messages(problem) { complain(file_name, message) }
+      complain(file_name, report.messages(problem))
       if problem is not :unsaved(_) and earlier_files.has(output_name) {
-        complain(file_name, "an earlier {output_name} is still there")
+        complain(file_name, ["an earlier {output_name} is still there"])
       }
     }
 

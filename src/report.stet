@@ -19,8 +19,8 @@ pub fn comparison(rows: [Row]) -> Text {
     cells.push([row.page, old_cell, new_cell])
   }
 
-  old_count = rows.count(row => row.conversion.old_writer is some(:intact))
-  new_count = rows.count(row => row.conversion.problem is none)
+  old_count = rows.count(row => row.conversion.old_writer is some(:intact)).with_commas()
+  new_count = rows.count(row => row.conversion.problem is none).with_commas()
   unicode.format_table(cells, [])
     + "\nOf {rows.size.with_noun("page", "pages")}, the old writer gets {old_count} through intact, "
     + "and the new writer {new_count}.\n"

@@ -1,0 +1,41 @@
+#!/usr/bin/env python3
+"""Runs the built program, $PROGRAM, on long pages, on the deepest ones, and on many at once."""
+import json
+import os
+import subprocess
+from pathlib import Path
+
+DEEPEST = 126
+
+
+def paragraph(text):
+    return {"type": "paragraph", "content": [{"type": "text", "text": text}]}
+
+
+def nested_lists(depth):
+    blocks = [paragraph("nine - five")]
+    for _ in range(depth):
+        blocks = [{"type": "list", "items": [blocks]}]
+    return blocks
+
+
+pages = {
+    "long": [paragraph("some words - and 1. more_ *x* " * 30_000)],
+    "markers": [paragraph("- " * 100_000)],
+    "steps": [{"type": "list", "ordered": True, "items": [[paragraph("a")]] * 20_000}],
+    "deepest": nested_lists(DEEPEST),
+    "too-deep": nested_lists(DEEPEST + 1),
+    **{f"page-{number}": [paragraph("Hello")] for number in range(1_000)},
+}
+os.mkdir("in")
+for name, blocks in pages.items():
+    Path(f"in/{name}.json").write_text(json.dumps({"blocks": blocks}))
+
+run = subprocess.run([os.environ["PROGRAM"], "in", "out"], capture_output=True, text=True)
+assert run.returncode == 1, run.stderr
+[error] = run.stderr.splitlines()
+assert error.startswith("too-deep.json: ") and error.endswith("is nested too deeply"), error
+assert run.stdout.endswith("and the new writer 1,004.\n"), run.stdout[-200:]
+assert set(os.listdir("out")) == {f"{name}.help" for name in pages if name != "too-deep"}
+for name in ["long", "markers"]:
+    assert max(map(len, Path(f"out/{name}.help").read_text().splitlines())) <= 72
