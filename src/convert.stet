@@ -30,6 +30,18 @@ fn read_article(article: Path) -> Page {
 }
 
 fn publish(page: Page, output: Path, width: Int) {
+  // What's saved is exactly the markup that the old parser read back as this page.
+  claim before io.save(_, saved, _) {
+    any legacy.parse(given) returned shown { given.bytes == saved and shown == page.tidied() }
+  }
+
+  // A page with an obstacle is never saved, and its failure lists every one that was found.
+  claim before io.save(_, _, _) {
+    any obstacles.find(searched) returned found { searched == page and found.is_empty() }
+  }
+
+  claim if succeeds { io.save returned _ }
+
   markup = writer.write(page, width) catch e { fail Problem.inexpressible(e.obstacles) }
 
   // The writer only has its own idea of the old parser, so the real one gets the last word.

@@ -21,6 +21,9 @@ pub type Outcome = intact | damaged(first_block: Size) | failed(reason: Text)
 
 // Says whether the old parser reads `markup` as `page`.
 pub fn read_back(page: Page, markup: Str) -> Outcome {
+  claim (result is :intact)
+    == any parse(given) returned answer { given == markup and answer == page.tidied() }
+
   shown = parse(markup) catch e { return :failed("{e}") }
   meant = page.tidied()
   if shown == meant { return :intact }

@@ -8,6 +8,9 @@ import printf
 import ./convert
 import ./report { Row }
 
+// The one function that checks a page is the only way to save a file.
+claim never uses files except [files.read, io.make_folders, convert.publish]
+
 type Width = Int where it >= 1, "must be at least 1"
 
 // Writes a folder of support articles in the help viewer's markup.
