@@ -2,7 +2,7 @@ import ./build { prose }
 import ./legacy
 
 fn wrapped(sentence: Str, width: Int) -> Text {
-  lines(sentence.words().map(word => "{word}"), width).join("\n")
+  lines(sentence.words().map(word => "{word}"), width).map(line => line.join(" ")).join("\n")
 }
 
 test "lines are filled up to the width, counted in characters" {

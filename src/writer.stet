@@ -50,7 +50,9 @@ fn heading_line(heading: Heading) -> Text {
 }
 
 fn paragraph_lines(content: [Inline], width: Int) -> List<Text> {
-  inlines.paragraph_runs(content).flat_map(words => wrap.lines(words, width))
+  inlines.paragraph_runs(content)
+    .flat_map(words => wrap.lines(words, width))
+    .map(line => line.join(" "))
 }
 
 fn literal_lines(literal: Str, previous: read Block?) -> List<Text> {
