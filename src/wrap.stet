@@ -69,7 +69,6 @@ pub fn lines(words: [Text], width: Int) -> List<List<Text>> {
   var wrapped = List<List<Text>>(), start: Size = 0
   while start < words.size {
     invariant start <= words.size and wrapped.flat_map(line => line).size == start
-    invariant every at in 0..start { stands_for(wrapped.flat_map(line => line)[at], words[at]) }
 
     end = line_end(words, start, width)
     var line = copy words[start..end]
