@@ -1,7 +1,7 @@
 // Tries the writer against the real Python parser, in both directions. Whatever it writes has to
 // read back, and it has to write any page that the parser can produce.
 import random
-import ./build { bold, code, italic, link, literal, page_of, paragraph, prose, text }
+import ./build { bold, code, heading, italic, link, literal, page_of, paragraph, prose, text }
 import ./legacy
 import ./page { Block, Heading, Inline, ItemList, Page }
 import ./writer
@@ -172,4 +172,32 @@ test "every higher character survives as a word" {
 
   page = page_of([prose(words)])
   expect legacy.read_back(page, writer.write(page, 72)) == :intact
+}
+
+// Random pages seldom put one particular scrap right beside one particular spelling.
+test "every scrap is safe on both sides of every spelling, inside every span" {
+  set_time_limit(120s)
+  width = each(1, 72)
+  a = [text("a")]
+  neighbors = [
+    code("a"),
+    code("`"),
+    bold(a),
+    bold([]),
+    italic(a),
+    italic([]),
+    link("a", a),
+    link("b", a),
+    Inline.line_break,
+  ]
+  for scrap in scraps {
+    for neighbor in neighbors {
+      content = [text(scrap), neighbor, text(scrap)]
+      var spans: List<Inline> = [bold(content), italic(content), text("a"), bold(content)]
+      if neighbor is not :link(_) { spans.push(link("x", content)) }
+
+      page = page_of([paragraph(content), paragraph(spans), heading(1, content)])
+      expect legacy.parse(writer.write(page, width)) == page
+    }
+  }
 }
