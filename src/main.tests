@@ -1,6 +1,7 @@
 // These tests run the real main on a simulated machine, with the real Python module.
 import server/scenarios {
-  CommandResult, check_all_or_nothing, check_concurrent, read_file, run_command, write_file,
+  CommandResult, check_all_or_nothing, check_concurrent, read_file, run_command, start_command,
+  write_file,
 }
 
 fn article(words: Str) -> Text {
@@ -112,4 +113,13 @@ test "whatever fails, a page's file is the old one or the new one" with scenario
 
 test "two runs at once act as if one ran after the other" with scenarios {
   with_tool(() => check_concurrent("in out", "in out --width 14"))
+}
+
+test "a report that can't be printed exits with 3, and the pages are still written" with scenarios {
+  with_tool(() => {
+    process = start_command("in out")
+    process.close_output()
+    expect process.wait_for_exit(1m) == 3
+    expect read_file("out/hours.help") == "Open from nine - five\n"
+  })
 }
