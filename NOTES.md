@@ -13,3 +13,15 @@
 4. A page that the markup can express is never refused.
 5. The report calls a page intact only if the old parser really gave that page back.
 6. One bad page never keeps the others from being written.
+
+## Other rules
+- Only the files directly in ARTICLES whose names end in .json are read, in order of name.
+- An article with an unknown field or type is refused, since skipping it could lose content.
+- An article can nest 126 lists or spans deep, which is the JSON reader's limit. A deeper one is
+  reported as unreadable. This is the one exception to rule 4.
+- OUT is created if it's missing. A page's file is replaced whole, and no file is ever removed.
+- The width is 72 unless it's given, counts characters, and includes the indent. Headings, literal
+  blocks, code spans and single words are never broken, so they may be wider.
+- The old writer's markup is judged but never saved. Its column says "failed" if the old module
+  raised an exception or the result nested too deeply, and "not tried" for an unreadable article.
+  It has no effect on the exit code.
