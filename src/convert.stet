@@ -35,7 +35,10 @@ fn publish(page: Page, output: Path, width: Int) {
     any legacy.parse(given) returned shown { given.bytes == saved and shown == page.tidied() }
   }
 
-  // A page with an obstacle is never saved, and its failure lists every one that was found.
+  // So it has the article's own text and structure, whatever tidying does.
+  claim before io.save(_, saved, _) { legacy.gave_back(page, saved) }
+
+  // A page with an obstacle is never saved.
   claim before io.save(_, _, _) {
     any obstacles.find(searched) returned found { searched == page and found.is_empty() }
   }

@@ -2,6 +2,7 @@
 import glue
 import json
 import ./page { Page }
+import ./reading
 
 // Pages cross as JSON, which is the form that the old module has always worked on.
 pub port Helpmark {
@@ -19,10 +20,18 @@ pub fn write(page: Page, width: Int) -> Text { Helpmark.write(json.encode_deep(p
 // What becomes of a page on its way through the old parser.
 pub type Outcome = intact | damaged(first_block: Size) | failed(reason: Text)
 
+// The old parser was given this markup, and answered with the page's own text and structure.
+pub spec fn gave_back(page: Page, markup: [u8]) -> Bool {
+  any parse(given) returned shown {
+    given.bytes == markup and reading.of_blocks(shown.blocks) == reading.of_blocks(page.blocks)
+  }
+}
+
 // Says whether the old parser reads `markup` as `page`.
 pub fn read_back(page: Page, markup: Str) -> Outcome {
   claim (result is :intact)
     == any parse(given) returned answer { given == markup and answer == page.tidied() }
+  claim if result is :intact { gave_back(page, markup) }
 
   shown = parse(markup) catch e { return :failed("{e}") }
   meant = page.tidied()

@@ -1,5 +1,6 @@
 // A support article as a structured document, and its form in JSON.
 import json { Json }
+import ./reading
 
 pub data Page { blocks: List<Block> }
 
@@ -33,20 +34,57 @@ pub fn Page.from_json(source: [u8]) -> Page { json.decode_strict<Page>(source) }
 
 // Joins neighboring texts and drops empty ones, since no reader could see where one text ends and
 // the next begins. Two pages have the same text and structure if they're equal once tidied.
-pub fn Page.tidied(self) -> Page { Page { blocks: tidy_blocks(@blocks) } }
+pub fn Page.tidied(self) -> Page {
+  // No text or structure is lost, added or moved.
+  claim reading.of_blocks(result.blocks) == reading.of_blocks(@blocks)
+
+  Page { blocks: tidy_blocks(@blocks) }
+}
 
 fn tidy_blocks(blocks: [Block]) -> List<Block> {
-  blocks.map(block => match block {
-    :heading(heading) => Block.heading(Heading { ..heading, content: tidy(heading.content) })
+  claim reading.of_blocks(result) == reading.of_blocks(blocks)
+
+  var tidied = List<Block>()
+  for at, block in blocks {
+    invariant reading.of_blocks(tidied) == reading.of_blocks(blocks[..at])
+
+    tidied.push(tidy_block(block))
+  }
+
+  tidied
+}
+
+fn tidy_block(block: Block) -> Block {
+  claim reading.of_block(result) == reading.of_block(block)
+
+  match block {
+    :heading(heading) => :heading(Heading { ..heading, content: tidy(heading.content) })
     :paragraph(span) => :paragraph(Span { content: tidy(span.content) })
-    :list(list) => :list(ItemList { ordered: list.ordered, items: list.items.map(tidy_blocks) })
+    :list(list) => :list(ItemList { ordered: list.ordered, items: tidy_items(list.items) })
     :literal(_) => block
-  })
+  }
+}
+
+fn tidy_items(items: [List<Block>]) -> List<List<Block>> {
+  claim reading.of_items(result) == reading.of_items(items)
+
+  var tidied = List<List<Block>>()
+  for at, item in items {
+    invariant reading.of_items(tidied) == reading.of_items(items[..at])
+
+    tidied.push(tidy_blocks(item))
+  }
+
+  tidied
 }
 
 fn tidy(content: [Inline]) -> List<Inline> {
+  claim reading.of_content(result) == reading.of_content(content)
+
   var tidied = List<Inline>()
-  for inline in content {
+  for at, inline in content {
+    invariant reading.of_content(tidied) == reading.of_content(content[..at])
+
     match inline {
       :text(added) => {
         if edit tidied.last() is some(:text(previous)) {
