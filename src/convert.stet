@@ -1,5 +1,6 @@
 // Turns one article's file into a help page's file.
 import io
+import ./faults
 import ./legacy { Outcome }
 import ./obstacles { Obstacle }
 import ./page { Page }
@@ -42,6 +43,12 @@ fn publish(page: Page, output: Path, width: Int) {
   claim before io.save(_, _, _) {
     any obstacles.find(searched) returned found { searched == page and found.is_empty() }
   }
+
+  claim before io.save(_, _, _) { faults.in_page(page).is_empty() }
+
+  // Its failure lists every fault, and no other page fails that way.
+  claim (fails :inexpressible(_)) == not faults.in_page(page).is_empty()
+  claim if fails :inexpressible(found) { obstacles.as_faults(found) == faults.in_page(page) }
 
   claim if succeeds { io.save returned _ }
 

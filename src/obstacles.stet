@@ -1,4 +1,5 @@
 // Finds everything in a page that the markup has no way to express.
+import ./faults { Fault }
 import ./page { Block, Inline, Page }
 import ./spelling
 
@@ -19,9 +20,16 @@ pub table Reason | message: Str {
 // fault.
 pub data Obstacle { location: Text, reason: Reason }
 
+pub spec fn as_faults(found: [Obstacle]) -> List<Fault> {
+  found.map(each => Fault { location: each.location.bytes, reason: each.reason })
+}
+
 // Returns the obstacles in reading order. Pass the page as it was read, since tidying shifts
 // indexes.
 pub fn find(page: Page) -> List<Obstacle> {
+  // Every fault is reported once, with its location, and nothing else is.
+  claim as_faults(result) == faults.in_page(page)
+
   var search = Search {}
   search.in_blocks(page.blocks, "blocks")
   search.found
@@ -29,60 +37,105 @@ pub fn find(page: Page) -> List<Obstacle> {
 
 type Search { found: List<Obstacle> = [] }
 
+spec fn Search.adds(self, earlier: Search, added: [Fault]) -> Bool {
+  as_faults(@found) == as_faults(earlier.found) + added
+}
+
 fn Search.report(edit self, location: Str, reason: Reason) {
+  claim @adds(old self, [Fault { location: location.bytes, reason }])
+
   @found.push(Obstacle { location, reason })
 }
 
 fn Search.in_blocks(edit self, blocks: [Block], path: Str) {
-  for at, block in blocks {
-    here = "{path}[{at}]"
-    match block {
-      :heading(heading) => {
-        if heading.level > deepest_heading { @report("{here}.level", :deep_heading) }
-        @in_content(heading.content, here, in_link: false)
-      }
-      :paragraph(span) => @in_content(span.content, here, in_link: false)
-      :list(list) => {
-        if list.items.is_empty() { @report("{here}.items", :empty_list) }
-        for number, item in list.items { @in_blocks(item, "{here}.items[{number}]") }
-      }
-      :literal(literal) => {
-        if spelling.literal_style(literal.text, blocks.get(at - 1)) is none {
-          @report("{here}.text", :fence)
-        }
+  claim @adds(old self, faults.in_blocks(blocks, blocks.size, path))
 
-        for row, line in literal.text.split('\n').list() {
-          @in_characters(line, "{here}.text, line {row + 1}")
-        }
-      }
+  for at, block in blocks {
+    invariant @adds(old self, faults.in_blocks(blocks, at, path))
+
+    @in_block(block, blocks.get(at - 1), "{path}[{at}]")
+  }
+}
+
+fn Search.in_block(edit self, block: Block, previous: read Block?, here: Str) {
+  claim @adds(old self, faults.in_block(block, previous, here))
+
+  match block {
+    :heading(heading) => {
+      if heading.level > deepest_heading { @report("{here}.level", :deep_heading) }
+      @in_content(heading.content, here, in_link: false)
     }
+    :paragraph(span) => @in_content(span.content, here, in_link: false)
+    :list(list) => {
+      if list.items.is_empty() { @report("{here}.items", :empty_list) }
+      @in_items(list.items, here)
+    }
+    :literal(literal) => {
+      if spelling.literal_style(literal.text, previous) is none { @report("{here}.text", :fence) }
+      @in_lines(literal.text, "{here}.text")
+    }
+  }
+}
+
+fn Search.in_items(edit self, items: [List<Block>], parent: Str) {
+  claim @adds(old self, faults.in_items(items, items.size, parent))
+
+  for at, item in items {
+    invariant @adds(old self, faults.in_items(items, at, parent))
+
+    @in_blocks(item, "{parent}.items[{at}]")
   }
 }
 
 fn Search.in_content(edit self, content: [Inline], parent: Str, in_link: Bool) {
+  claim @adds(old self, faults.in_content(content, content.size, parent, in_link))
+
   for at, inline in content {
-    here = "{parent}.content[{at}]"
-    match inline {
-      :text(plain) => @in_characters(plain.text, "{here}.text")
-      :code(code) => {
-        if spelling.code_span(code.text) is none { @report("{here}.text", :code) }
-        @in_characters(code.text, "{here}.text")
-      }
-      :bold(span) | :italic(span) => @in_content(span.content, here, in_link)
-      :link(link) => {
-        if in_link { @report(here, :nested_link) }
-        if spelling.link_target(link.target) is none { @report("{here}.target", :target) }
-        @in_characters(link.target, "{here}.target")
-        @in_content(link.content, here, in_link: true)
-      }
-      :line_break => {}
+    invariant @adds(old self, faults.in_content(content, at, parent, in_link))
+
+    @in_inline(inline, "{parent}.content[{at}]", in_link)
+  }
+}
+
+fn Search.in_inline(edit self, inline: Inline, here: Str, in_link: Bool) {
+  claim @adds(old self, faults.in_inline(inline, here, in_link))
+
+  match inline {
+    :text(plain) => @in_characters(plain.text, "{here}.text")
+    :code(code) => {
+      if spelling.code_span(code.text) is none { @report("{here}.text", :code) }
+      @in_characters(code.text, "{here}.text")
     }
+    :bold(span) | :italic(span) => @in_content(span.content, here, in_link)
+    :link(link) => {
+      if in_link { @report(here, :nested_link) }
+      if spelling.link_target(link.target) is none { @report("{here}.target", :target) }
+      @in_characters(link.target, "{here}.target")
+      @in_content(link.content, here, in_link: true)
+    }
+    :line_break => {}
+  }
+}
+
+fn Search.in_lines(edit self, text: Str, path: Str) {
+  claim @adds(old self, faults.in_lines(text.bytes.parts('\n'), path))
+
+  for row, line in text.split('\n').list() {
+    invariant @adds(old self, faults.in_lines(text.bytes.parts('\n')[..row], path))
+
+    @in_characters(line, "{path}, line {row + 1}")
   }
 }
 
 fn Search.in_characters(edit self, text: Str, path: Str) {
+  claim @adds(old self, faults.in_characters(utf8_chars(text), path))
+
   var position = 0
   for c in text.chars {
+    invariant 0 <= position <= utf8_chars(text).size
+    invariant utf8_chars(_rest) == utf8_chars(text)[position..]
+    invariant @adds(old self, faults.in_characters(utf8_chars(text)[..position], path))
+
     position += 1
     if lost_character(c) is some(reason) { @report("{path}, character {position}", reason) }
   }

@@ -36,6 +36,13 @@ fn describe(outcome: Outcome) -> Text {
 
 // One message for each thing that kept a page from being written.
 pub fn messages(problem: Problem) -> List<Text> {
+  // Each obstacle gets a message, with its location and its reason.
+  claim if problem is :inexpressible(found) {
+    result.size == found.size and every at, each in found {
+      result[at].bytes == each.location.bytes + ": " + each.reason.message.bytes
+    }
+  }
+
   match problem {
     :unreadable(reason) => ["can't be read: {reason}"]
     :inexpressible(found) => found.map(each => "{each.location}: {each.reason.message}")

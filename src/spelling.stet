@@ -38,6 +38,8 @@ pub fn plain_word(word: Str, in_brackets: Bool) -> Text {
 
 // Code has no escapes, so it has no spelling if it would end both kinds of span early.
 pub fn code_span(code: Str) -> Text? {
+  claim (result is none) == (code.has('`') and (code.contains("}}") or code.ends_with("}")))
+
   if not code.has('`') { return "`{code}`" }
   if code.contains("}}") or code.ends_with("}") { return none }
   `{{` + code + `}}`
@@ -45,6 +47,10 @@ pub fn code_span(code: Str) -> Text? {
 
 // A target has no escapes either, so it has no spelling if it needs quotes and contains one.
 pub fn link_target(target: Str) -> Text? {
+  claim (result is none)
+    == (target.has('"')
+      and (target[0] == '"' or any c in target.chars { is_space(c) or c == '|' or c == ']' }))
+
   needs_quotes = target.is_empty()
     or target.starts_with(`"`)
     or target.chars.any(c => is_space(c) or c is '|' | ']')
@@ -54,6 +60,10 @@ pub fn link_target(target: Str) -> Text? {
 
 pub type LiteralStyle = fenced | indented
 
+spec fn is_blank(line: Str) -> Bool {
+  every c in line.chars { is_space(c) }
+}
+
 fn has_closing_fence(literal: Str) -> Bool {
   literal.split('\n').any(line => unicode.trim_where(line, is_space) == "}}}")
 }
@@ -61,11 +71,18 @@ fn has_closing_fence(literal: Str) -> Bool {
 // A literal block is fenced unless one of its lines would close the fence. Indenting it instead
 // loses blank lines at its ends, and joins it to an indented block or a list that it follows.
 pub fn literal_style(literal: Str, previous: read Block?) -> LiteralStyle? {
+  spec parts = literal.bytes.parts('\n')
+  claim (result is none)
+    == (has_closing_fence(literal)
+      and (is_blank(parts[0])
+        or is_blank(parts[parts.size - 1])
+        or previous is some(:list(_))
+        or (previous is some(:literal(other)) and has_closing_fence(other.text))))
+
   if not has_closing_fence(literal) { return :fenced }
 
-  (first, _) = literal.cut('\n')
-  last = literal.split('\n').last() else panic("a split has at least one part")
-  if first.chars.all(is_space) or last.chars.all(is_space) { return none }
+  lines = literal.split('\n').list()
+  if lines[0].chars.all(is_space) or lines[lines.size - 1].chars.all(is_space) { return none }
 
   match previous {
     some(:list(_)) => none

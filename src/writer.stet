@@ -1,4 +1,5 @@
 // Lays a page's blocks out as lines of markup.
+import ./faults
 import ./inlines
 import ./obstacles { Obstacle }
 import ./page { Block, Heading, Inline, ItemList, Page }
@@ -9,6 +10,10 @@ pub data Inexpressible { obstacles: List<Obstacle> }
 
 // Paragraphs are wrapped to `width` characters, including their indent.
 pub fn write(page: Page, width: Int) -> Text {
+  // A page is refused exactly when it has a fault, and the refusal lists them all.
+  claim succeeds == faults.in_page(page).is_empty()
+  claim if fails Inexpressible(e) { obstacles.as_faults(e.obstacles) == faults.in_page(page) }
+
   found = obstacles.find(page)
   if not found.is_empty() { fail Inexpressible { obstacles: found } }
 
