@@ -1,6 +1,7 @@
 // Spells the content of a paragraph or a heading as words of markup. Any two of the words may be
 // separated by a space or by the end of a line, and the old parser reads either as one space.
 import ./page { Inline, Link }
+import ./spellable
 import ./spelling
 
 const inline_break = "[br]"
@@ -19,6 +20,8 @@ type Speller {
 
 // Returns the runs of words between a tidied paragraph's line breaks. Each has to start a line.
 pub fn paragraph_runs(content: [Inline]) -> List<List<Text>> {
+  proved require spellable.all_content(content)
+
   // A paragraph needs some markup in order to exist.
   if content.is_empty() { return [[spelling.verbatim("")]] }
 
@@ -36,6 +39,8 @@ pub fn paragraph_runs(content: [Inline]) -> List<List<Text>> {
 
 // Returns the words of a tidied heading, which all have to go on one line.
 pub fn heading_words(content: [Inline]) -> List<Text> {
+  proved require spellable.all_content(content)
+
   var speller = Speller { is_one_line: true }
   speller.add_content(content, closer: "")
   speller.finished_words()
@@ -52,13 +57,17 @@ fn Speller.finished_words(self) -> List<Text> {
 
 // `closer` is the markup that will end the innermost open span.
 fn Speller.add_content(edit self, content: [Inline], closer: Str) {
+  proved require spellable.all_content(content)
+
   for at, inline in content { @add_inline(inline, content.get(at + 1), closer) }
 }
 
 fn Speller.add_inline(edit self, inline: Inline, next: read Inline?, closer: Str) {
+  proved require spellable.one_inline(inline)
+
   match inline {
     :text(plain) => @add_text(plain.text, in_brackets: closer.starts_with("]"))
-    :code(code) => @word.add(spelling.code_span(code.text) else panic("an obstacle was missed"))
+    :code(code) => @word.add(spelling.code_span(code.text) else spelling.missed_obstacle())
     :bold(span) => @add_styled(:bold, span.content, next, closer)
     :italic(span) => @add_styled(:italic, span.content, next, closer)
     :link(link) => @add_link(link)
@@ -99,6 +108,8 @@ fn Speller.add_break(edit self) {
 }
 
 fn Speller.add_styled(edit self, style: Style, content: [Inline], next: read Inline?, outer: Str) {
+  proved require spellable.all_content(content)
+
   touches_word = spelling.is_word_byte(@word.bytes.last())
     or (next is some(:text(after)) and spelling.is_word_byte(after.text.get(0)))
   can_use_marks = not touches_word and has_solid_edges(content) and outer != style.mark
@@ -119,7 +130,9 @@ fn has_solid_edges(content: [Inline]) -> Bool {
 }
 
 fn Speller.add_link(edit self, link: Link) {
-  target = spelling.link_target(link.target) else panic("an obstacle was missed")
+  proved require spellable.one_inline(:link(link))
+
+  target = spelling.link_target(link.target) else spelling.missed_obstacle()
   @word.add("[[{target}")
   if not (link.content is [:text(label)] and label.text == link.target) {
     @word.add("|")

@@ -1,6 +1,7 @@
 // Finds everything in a page that the markup has no way to express.
 import ./faults { Fault }
 import ./page { Block, Inline, Page }
+import ./spellable
 import ./spelling
 
 const deepest_heading = 3
@@ -29,6 +30,7 @@ pub spec fn as_faults(found: [Obstacle]) -> List<Fault> {
 pub fn find(page: Page) -> List<Obstacle> {
   // Every fault is reported once, with its location, and nothing else is.
   claim as_faults(result) == faults.in_page(page)
+  claim if result.is_empty() { spellable.all_blocks(page.blocks) }
 
   var search = Search {}
   search.in_blocks(page.blocks, "blocks")
@@ -49,9 +51,11 @@ fn Search.report(edit self, location: Str, reason: Reason) {
 
 fn Search.in_blocks(edit self, blocks: [Block], path: Str) {
   claim @adds(old self, faults.in_blocks(blocks, blocks.size, path))
+  claim if @found.is_empty() { spellable.all_blocks(blocks) }
 
   for at, block in blocks {
     invariant @adds(old self, faults.in_blocks(blocks, at, path))
+    invariant if @found.is_empty() { spellable.all_blocks(blocks[..at]) }
 
     @in_block(block, blocks.get(at - 1), "{path}[{at}]")
   }
@@ -59,6 +63,9 @@ fn Search.in_blocks(edit self, blocks: [Block], path: Str) {
 
 fn Search.in_block(edit self, block: Block, previous: read Block?, here: Str) {
   claim @adds(old self, faults.in_block(block, previous, here))
+  claim if @found.is_empty() {
+    spellable.one_block(block, spelling.absorbs_indent(previous))
+  }
 
   match block {
     :heading(heading) => {
@@ -79,9 +86,11 @@ fn Search.in_block(edit self, block: Block, previous: read Block?, here: Str) {
 
 fn Search.in_items(edit self, items: [List<Block>], parent: Str) {
   claim @adds(old self, faults.in_items(items, items.size, parent))
+  claim if @found.is_empty() { spellable.all_items(items) }
 
   for at, item in items {
     invariant @adds(old self, faults.in_items(items, at, parent))
+    invariant if @found.is_empty() { spellable.all_items(items[..at]) }
 
     @in_blocks(item, "{parent}.items[{at}]")
   }
@@ -89,9 +98,11 @@ fn Search.in_items(edit self, items: [List<Block>], parent: Str) {
 
 fn Search.in_content(edit self, content: [Inline], parent: Str, in_link: Bool) {
   claim @adds(old self, faults.in_content(content, content.size, parent, in_link))
+  claim if @found.is_empty() { spellable.all_content(content) }
 
   for at, inline in content {
     invariant @adds(old self, faults.in_content(content, at, parent, in_link))
+    invariant if @found.is_empty() { spellable.all_content(content[..at]) }
 
     @in_inline(inline, "{parent}.content[{at}]", in_link)
   }
@@ -99,6 +110,7 @@ fn Search.in_content(edit self, content: [Inline], parent: Str, in_link: Bool) {
 
 fn Search.in_inline(edit self, inline: Inline, here: Str, in_link: Bool) {
   claim @adds(old self, faults.in_inline(inline, here, in_link))
+  claim if @found.is_empty() { spellable.one_inline(inline) }
 
   match inline {
     :text(plain) => @in_characters(plain.text, "{here}.text")

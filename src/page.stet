@@ -1,6 +1,8 @@
 // A support article as a structured document, and its form in JSON.
 import json { Json }
 import ./reading
+import ./spellable
+import ./spelling
 
 pub data Page { blocks: List<Block> }
 
@@ -37,16 +39,20 @@ pub fn Page.from_json(source: [u8]) -> Page { json.decode_strict<Page>(source) }
 pub fn Page.tidied(self) -> Page {
   // No text or structure is lost, added or moved.
   claim reading.of_blocks(result.blocks) == reading.of_blocks(@blocks)
+  claim if spellable.all_blocks(@blocks) { spellable.all_blocks(result.blocks) }
 
   Page { blocks: tidy_blocks(@blocks) }
 }
 
 fn tidy_blocks(blocks: [Block]) -> List<Block> {
   claim reading.of_blocks(result) == reading.of_blocks(blocks)
+  claim if spellable.all_blocks(blocks) { spellable.all_blocks(result) }
 
   var tidied = List<Block>()
   for at, block in blocks {
     invariant reading.of_blocks(tidied) == reading.of_blocks(blocks[..at])
+    invariant spelling.absorbs_indent(tidied.last()) == spelling.absorbs_indent(blocks.get(at - 1))
+    invariant if spellable.all_blocks(blocks) { spellable.all_blocks(tidied) }
 
     tidied.push(tidy_block(block))
   }
@@ -56,6 +62,10 @@ fn tidy_blocks(blocks: [Block]) -> List<Block> {
 
 fn tidy_block(block: Block) -> Block {
   claim reading.of_block(result) == reading.of_block(block)
+  claim spelling.absorbs_indent(result) == spelling.absorbs_indent(block)
+  claim every is_absorbed: Bool {
+    if spellable.one_block(block, is_absorbed) { spellable.one_block(result, is_absorbed) }
+  }
 
   match block {
     :heading(heading) => :heading(Heading { ..heading, content: tidy(heading.content) })
@@ -67,10 +77,12 @@ fn tidy_block(block: Block) -> Block {
 
 fn tidy_items(items: [List<Block>]) -> List<List<Block>> {
   claim reading.of_items(result) == reading.of_items(items)
+  claim if spellable.all_items(items) { spellable.all_items(result) }
 
   var tidied = List<List<Block>>()
   for at, item in items {
     invariant reading.of_items(tidied) == reading.of_items(items[..at])
+    invariant if spellable.all_items(items) { spellable.all_items(tidied) }
 
     tidied.push(tidy_blocks(item))
   }
@@ -80,10 +92,12 @@ fn tidy_items(items: [List<Block>]) -> List<List<Block>> {
 
 fn tidy(content: [Inline]) -> List<Inline> {
   claim reading.of_content(result) == reading.of_content(content)
+  claim if spellable.all_content(content) { spellable.all_content(result) }
 
   var tidied = List<Inline>()
   for at, inline in content {
     invariant reading.of_content(tidied) == reading.of_content(content[..at])
+    invariant if spellable.all_content(content) { spellable.all_content(tidied) }
 
     match inline {
       :text(added) => {

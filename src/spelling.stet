@@ -68,16 +68,21 @@ fn has_closing_fence(literal: Str) -> Bool {
   literal.split('\n').any(line => unicode.trim_where(line, is_space) == "}}}")
 }
 
+// The parser would take an indented block that follows this one for a part of it.
+pub spec fn absorbs_indent(block: Block?) -> Bool {
+  block is some(:list(_)) or (block is some(:literal(literal)) and has_closing_fence(literal.text))
+}
+
+pub spec fn can_spell_literal(literal: Str, is_absorbed: Bool) -> Bool {
+  lines = literal.bytes.parts('\n')
+  not has_closing_fence(literal)
+    or not (is_absorbed or is_blank(lines[0]) or is_blank(lines[lines.size - 1]))
+}
+
 // A literal block is fenced unless one of its lines would close the fence. Indenting it instead
 // loses blank lines at its ends, and joins it to an indented block or a list that it follows.
 pub fn literal_style(literal: Str, previous: read Block?) -> LiteralStyle? {
-  spec parts = literal.bytes.parts('\n')
-  claim (result is none)
-    == (has_closing_fence(literal)
-      and (is_blank(parts[0])
-        or is_blank(parts[parts.size - 1])
-        or previous is some(:list(_))
-        or (previous is some(:literal(other)) and has_closing_fence(other.text))))
+  claim (result is not none) == can_spell_literal(literal, absorbs_indent(previous))
 
   if not has_closing_fence(literal) { return :fenced }
 
@@ -89,4 +94,11 @@ pub fn literal_style(literal: Str, previous: read Block?) -> LiteralStyle? {
     some(:literal(before)) if has_closing_fence(before.text) => none
     else => :indented
   }
+}
+
+// Stands where the writer would find no spelling. Each caller has to prove that it can't get here.
+pub fn missed_obstacle() -> never {
+  proved require false
+
+  panic("an obstacle was missed")
 }

@@ -3,6 +3,7 @@ import ./faults
 import ./inlines
 import ./obstacles { Obstacle }
 import ./page { Block, Heading, Inline, ItemList, Page }
+import ./spellable
 import ./spelling
 import ./wrap
 
@@ -21,6 +22,8 @@ pub fn write(page: Page, width: Int) -> Text {
 }
 
 fn block_lines(blocks: [Block], width: Int, in_item: Bool = false) -> List<Text> {
+  proved require spellable.all_blocks(blocks)
+
   var lines = List<Text>(), is_alternate = false
   for at, block in blocks {
     previous = blocks.get(at - 1)
@@ -46,6 +49,8 @@ fn block_lines(blocks: [Block], width: Int, in_item: Bool = false) -> List<Text>
 }
 
 fn heading_line(heading: Heading) -> Text {
+  proved require spellable.all_content(heading.content)
+
   marks = "=".repeat(heading.level)
   var words = [marks] + inlines.heading_words(heading.content)
 
@@ -55,20 +60,26 @@ fn heading_line(heading: Heading) -> Text {
 }
 
 fn paragraph_lines(content: [Inline], width: Int) -> List<Text> {
+  proved require spellable.all_content(content)
+
   inlines.paragraph_runs(content)
     .flat_map(words => wrap.lines(words, width))
     .map(line => line.join(" "))
 }
 
 fn literal_lines(literal: Str, previous: read Block?) -> List<Text> {
+  proved require spelling.can_spell_literal(literal, spelling.absorbs_indent(previous))
+
   lines = literal.split('\n').map(line => "{line}")
-  match spelling.literal_style(literal, previous) else panic("an obstacle was missed") {
+  match spelling.literal_style(literal, previous) else spelling.missed_obstacle() {
     :fenced => [`{{{`] + lines + ["}}}"]
     :indented => lines.map(line => indented(line, 4))
   }
 }
 
 fn list_lines(list: ItemList, is_alternate: Bool, width: Int) -> List<Text> {
+  proved require spellable.all_items(list.items)
+
   var lines = List<Text>()
   for at, item in list.items {
     marker = item_marker(list.ordered, is_alternate, at + 1)
