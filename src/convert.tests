@@ -1,3 +1,4 @@
+import sim
 import system { FakeDisk }
 
 fn article(words: Str) -> List<u8> {
@@ -34,4 +35,38 @@ test "a page isn't saved if the parser reads it as anything else" {
   legacy.Helpmark.parse.answer_next(each(`{"blocks": []}`, "not a page"))
   expect publish(page, "out", 72) fails :not_read_back(_)
   expect not io.exists("out")
+}
+
+// Stands for a Python process that dies whenever it runs the old parser, or the old writer.
+type DyingParser {}
+type DyingWriter {}
+
+DyingParser is legacy.Helpmark {
+  forward write
+  fn parse(self, _markup: Str) -> Text { panic("the library's process ended") }
+}
+
+DyingWriter is legacy.Helpmark {
+  forward parse
+  fn write(self, _page: Str, _width: Int) -> Text { panic("the library's process ended") }
+}
+
+test "if Python dies in the parser, only that page is lost" {
+  sim.allow_panics(2)
+  with legacy.Helpmark = DyingParser {} {
+    expect convert("dash", "out", 72)
+      is Conversion { old_writer: some(:failed(_)), problem: some(:not_read_back(:failed(_))) }
+  }
+
+  expect not io.exists("out")
+  expect convert("dash", "out", 72).problem is none
+}
+
+test "if Python dies in the old writer, the page is still written" {
+  sim.allow_panics(1)
+  with legacy.Helpmark = DyingWriter {} {
+    expect convert("dash", "out", 72) is Conversion { old_writer: some(:failed(_)), problem: none }
+  }
+
+  expect io.read_text("out") == "[=-=] a\n"
 }

@@ -1,21 +1,26 @@
 // Calls the older Python module, legacy/helpmark.py. legacy.py answers the port.
 import glue
 import json
+import tasks
 import ./page { Page }
 import ./reading
 
-// Pages cross as JSON, which is the form that the old module has always worked on.
+// Pages cross as JSON, which is the form that the old module has always worked on. A call panics if
+// Python's process dies, so each one is isolated, or it would end the run for every later page.
 pub port Helpmark {
   parse(markup: Str) readonly -> Text fails glue.LibraryError
   write(page: Str, width: Int) readonly -> Text fails glue.LibraryError
 }
 
-// Returns the page that the help viewer would show. It fails only if the markup nests too deeply,
-// for Python or for an article's JSON.
-pub fn parse(markup: Str) -> Page { Page.from_json(Helpmark.parse(markup)) }
+// Returns the page that the help viewer would show. It fails if the markup nests too deeply, for
+// Python or for an article's JSON, or if Python's process dies.
+pub fn parse(markup: Str) -> Page { Page.from_json(tasks.isolated(() => Helpmark.parse(markup))) }
 
 // Returns what the old, careless writer makes of a page.
-pub fn write(page: Page, width: Int) -> Text { Helpmark.write(json.encode_deep(page), width) }
+pub fn write(page: Page, width: Int) -> Text {
+  source = json.encode_deep(page)
+  tasks.isolated(() => Helpmark.write(source, width))
+}
 
 // What becomes of a page on its way through the old parser.
 pub type Outcome = intact | damaged(first_block: Size) | failed(reason: Text)
