@@ -2,6 +2,8 @@
 //
 // Writes each ARTICLES/NAME.json as OUT/NAME.help, and prints which pages the old writer and the
 // new one get through the old parser intact.
+must only panic explicitly
+
 import cli
 import io
 import printf

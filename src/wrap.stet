@@ -44,8 +44,9 @@ fn line_end(words: [Text], start: Size, width: Int) -> Size {
 
   var full = start + 1, used = leading(words[start]).char_count()
   while full < words.size {
-    used += 1 + words[full].char_count()
-    if used > width { break }
+    needed = 1 + words[full].char_count()
+    if used >= width or needed > width - used { break }
+    used += needed
     full += 1
   }
 

@@ -11,6 +11,8 @@ pub data Inexpressible { obstacles: List<Obstacle> }
 
 // Paragraphs are wrapped to `width` characters, including their indent.
 pub fn write(page: Page, width: Int) -> Text {
+  claim never panics except ["deep recursion"]
+
   // A page is refused exactly when it has a fault, and the refusal lists them all.
   claim succeeds == faults.in_page(page).is_empty()
   claim if fails Inexpressible(e) { obstacles.as_faults(e.obstacles) == faults.in_page(page) }
@@ -84,7 +86,7 @@ fn list_lines(list: ItemList, is_alternate: Bool, width: Int) -> List<Text> {
   for at, item in list.items {
     marker = item_marker(list.ordered, is_alternate, at + 1)
     indent = marker.size + 1
-    body = block_lines(item, width - indent, in_item: true)
+    body = block_lines(item, max(width, indent) - indent, in_item: true)
     if body.is_empty() { lines.push(marker) }
     for row, line in body {
       lines.push(if row == 0 { "{marker} {line}" } else { indented(line, indent) })

@@ -61,3 +61,9 @@ test "an empty page is an empty file" { expect written([]) == "" }
 test "a page with an obstacle gets no markup" {
   expect write(page_of([prose("a"), bullets([])]), 72) fails Inexpressible { .. }
 }
+
+test "the widest and the narrowest widths don't overflow" {
+  list = [bullets([[prose("a b")]])]
+  expect written(list, Int.max_value()) == "* a b\n"
+  expect written(list, Int.min_value()) == "* a\n  b\n"
+}
