@@ -19,6 +19,24 @@ pub data Conversion {
 }
 
 pub fn convert(article: Path, output: Path, width: Int) -> Conversion {
+  // A page has no problem exactly when it was saved.
+  claim (result.problem is none) == (io.save returned _)
+
+  // Then its file has the markup that the old parser read back as this article.
+  claim before io.save(to, saved, _) {
+    to == output
+      and any read_article(from) returned page { from == article and legacy.gave_back(page, saved) }
+  }
+
+  // The old writer is judged by the same parser, on its own markup for this article.
+  claim if result.old_writer is some(:intact) {
+    any read_article(from) returned page {
+      from == article and legacy.survived_old_writer(page, width)
+    }
+  }
+
+  claim (result.old_writer is none) == (read_article failed _)
+
   page = read_article(article) catch problem { return Conversion { old_writer: none, problem } }
   old_writer = legacy.try_old_writer(page, width)
   publish(page, output, width) catch problem { return Conversion { old_writer, problem } }
@@ -50,7 +68,7 @@ fn publish(page: Page, output: Path, width: Int) {
   claim (fails :inexpressible(_)) == not faults.in_page(page).is_empty()
   claim if fails :inexpressible(found) { obstacles.as_faults(found) == faults.in_page(page) }
 
-  claim if succeeds { io.save returned _ }
+  claim succeeds == (io.save returned _)
 
   markup = writer.write(page, width) catch e { fail Problem.inexpressible(e.obstacles) }
 

@@ -47,7 +47,15 @@ pub fn read_back(page: Page, markup: Str) -> Outcome {
   :damaged(at)
 }
 
+pub spec fn survived_old_writer(page: Page, width: Int) -> Bool {
+  any write(given, columns) returned markup {
+    given == page and columns == width and gave_back(page, markup)
+  }
+}
+
 pub fn try_old_writer(page: Page, width: Int) -> Outcome {
+  claim if result is :intact { survived_old_writer(page, width) }
+
   markup = write(page, width) catch e { return :failed("{e}") }
   read_back(page, markup)
 }

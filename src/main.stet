@@ -31,21 +31,56 @@ fn complain(file_name: Str, messages: [Text]) {
   io.print_error(lines.join("\n"))
 }
 
+spec fn article_names(names: [Text]) -> List<List<u8>> {
+  names.filter(name => name.ends_with(".json")).map(name => name.bytes)
+}
+
+// The row holds what came of converting its own article to its own file.
+spec fn was_converted(row: Row, articles: Path, out: Path, width: Int) -> Bool {
+  any convert.convert(from, to, columns) returned conversion {
+    from == article_path(articles, row.page)
+      and to == output_path(out, row.page)
+      and columns == width
+      and conversion == row.conversion
+  }
+}
+
+fn article_path(articles: Path, page: Str) -> Path {
+  name = "{page}.json"
+  "{articles}/{name}"
+}
+
+fn output_name(page: Str) -> Text { "{page}.help" }
+fn output_path(out: Path, page: Str) -> Path { "{out}/{output_name(page)}" }
+
 // Fails only if one of the two folders can't be used.
 fn convert_folder(articles: Path, out: Path, width: Width) -> List<Row> {
+  // Each article gets a row, in order, whatever became of those before it.
+  claim if fails { convert.convert never called }
+  claim if succeeds {
+    any io.list_names(folder) returned names {
+      folder == articles and result.map(row => row.page.bytes + ".json") == article_names(names)
+    }
+  }
+
+  claim if succeeds {
+    every row in result { was_converted(row, articles, out, width) }
+  }
+
   file_names = io.list_names(articles)
   io.make_folders(out)
   earlier_files = Set.of(io.list_names(out))
 
   var rows = List<Row>()
-  for file_name in file_names {
+  for at, file_name in file_names {
+    invariant rows.map(row => row.page.bytes + ".json") == article_names(file_names[..at])
+
     page = file_name.strip_suffix(".json") else continue
-    output_name = "{page}.help"
-    conversion = convert.convert("{articles}/{file_name}", "{out}/{output_name}", width)
+    conversion = convert.convert(article_path(articles, page), output_path(out, page), width)
     if conversion.problem is some(problem) {
       complain(file_name, report.messages(problem))
-      if problem is not :unsaved(_) and earlier_files.has(output_name) {
-        complain(file_name, ["an earlier {output_name} is still there"])
+      if problem is not :unsaved(_) and earlier_files.has(output_name(page)) {
+        complain(file_name, ["an earlier {output_name(page)} is still there"])
       }
     }
 
@@ -56,6 +91,22 @@ fn convert_folder(articles: Path, out: Path, width: Width) -> List<Row> {
 }
 
 fn main() -> u8 {
+  // The report is about the pages that were converted.
+  claim before io.write_stdout(printed) {
+    any convert_folder(_, _, _) returned rows { printed == report.comparison(rows).bytes }
+  }
+
+  // Once it's printed, the exit code is 0 if every page was written, and 1 if not.
+  claim every convert_folder(_, _, _) returned rows {
+    if io.write_stdout returned _ {
+      result == if rows.any(row => row.conversion.problem is not none) { 1 } else { 0 }
+    } else {
+      result == 3
+    }
+  }
+
+  claim if convert_folder failed _ { result == 2 }
+
   options = cli.read<Options>("helpwriter") catch e { return cli.report(e) }
   rows = convert_folder(options.articles.path(), options.out.path(), options.width) catch e {
     return io.report(2, "helpwriter: {e}")

@@ -7,26 +7,53 @@ pub data Row { page: Text, conversion: Conversion }
 
 // A table of how each page fared with each writer, and then the totals.
 pub fn comparison(rows: [Row]) -> Text {
-  var cells: List<List<Text>> = [["page", "old writer", "new writer"]]
-  for row in rows {
-    old_cell = if row.conversion.old_writer is some(outcome) {
-      describe(outcome)
-    } else {
-      "not tried"
-    }
-
-    new_cell = if row.conversion.problem is none { "intact" } else { "not written" }
-    cells.push([row.page, old_cell, new_cell])
+  // Below its titles, the table has one line for each row, in order.
+  claim any unicode.format_table(lines, _) returned table {
+    result.bytes == table.bytes + totals(rows).bytes
+      and lines.size == rows.size + 1
+      and lines[0] == ["page", "old writer", "new writer"]
+      and every at, row in rows { tells_of(lines[at + 1], row) }
   }
+
+  titles: List<Text> = ["page", "old writer", "new writer"]
+  unicode.format_table([titles] + rows.map(cells), []) + totals(rows)
+}
+
+spec fn tells_of(line: [Text], row: Row) -> Bool {
+  line.size == 3
+    and line[0] == row.page
+    and (line[1] == "intact") == (row.conversion.old_writer is some(:intact))
+    and (line[2] == "intact") == (row.conversion.problem is none)
+}
+
+fn cells(row: Row) -> List<Text> {
+  claim tells_of(result, row)
+
+  old_cell = row.conversion.old_writer.map(describe) else "not tried"
+  new_cell = if row.conversion.problem is none { "intact" } else { "not written" }
+  [row.page, old_cell, new_cell]
+}
+
+fn totals(rows: [Row]) -> Text {
+  claim result.bytes
+    == "\nOf ".bytes
+      + decimal_with_commas(rows.size)
+      + (if rows.size == 1 { " page" } else { " pages" })
+      + ", the old writer gets "
+      + decimal_with_commas(rows.count(row => row.conversion.old_writer is some(:intact)))
+      + " through intact, and the new writer "
+      + decimal_with_commas(rows.count(row => row.conversion.problem is none))
+      + ".\n"
 
   old_count = rows.count(row => row.conversion.old_writer is some(:intact)).with_commas()
   new_count = rows.count(row => row.conversion.problem is none).with_commas()
-  unicode.format_table(cells, [])
-    + "\nOf {rows.size.with_noun("page", "pages")}, the old writer gets {old_count} through intact, "
+  "\nOf {rows.size.with_noun("page", "pages")}, the old writer gets {old_count} through intact, "
     + "and the new writer {new_count}.\n"
 }
 
 fn describe(outcome: Outcome) -> Text {
+  claim (result == "intact") == (outcome is :intact)
+
   match outcome {
     :intact => "intact"
     :damaged(at) => "damaged at blocks[{at}]"
