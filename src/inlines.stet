@@ -1,6 +1,7 @@
 // Spells the content of a paragraph or a heading as words of markup. Any two of the words may be
 // separated by a space or by the end of a line, and the old parser reads either as one space.
 import ./page { Inline, Link }
+import ./paragraphs { is_piece, is_word }
 import ./spellable
 import ./spelling
 
@@ -17,10 +18,16 @@ type Speller {
   words: List<Text> = [],       // the finished words of this run
   word: Text = "",
 }
+  claim is_piece(@word) and are_words(@words) and every run in @runs { are_words(run) }
+
+spec fn are_words(words: [Text]) -> Bool {
+  every word in words { is_word(word) }
+}
 
 // Returns the runs of words between a tidied paragraph's line breaks. Each has to start a line.
 pub fn paragraph_runs(content: [Inline]) -> List<List<Text>> {
   proved require spellable.all_content(content)
+  claim every run in result { are_words(run) }
 
   // A paragraph needs some markup in order to exist.
   if content.is_empty() { return [[spelling.verbatim("")]] }
@@ -29,7 +36,7 @@ pub fn paragraph_runs(content: [Inline]) -> List<List<Text>> {
   if content.last() is some(:line_break) {
     // A backslash isn't a break unless another line follows it.
     speller.add_content(content[..content.size - 1], closer: "")
-    speller.word.add(inline_break)
+    speller.add(inline_break)
   } else {
     speller.add_content(content, closer: "")
   }
@@ -47,12 +54,28 @@ pub fn heading_words(content: [Inline]) -> List<Text> {
 }
 
 fn Speller.finished_words(self) -> List<Text> {
+  claim are_words(result)
+
   if not @word.is_empty() { return @words + [@word] }
 
   // The content ended with a space, which the parser would strip.
   var words = @words
-  if edit words.last() is some(last) { last.add(spelling.verbatim(" ")) }
+  if edit words.last() is some(last) { extend(edit last, spelling.verbatim(" ")) }
   words
+}
+
+fn extend(edit word: Text, piece: Str) {
+  proved require is_piece(word) and is_piece(piece)
+  claim is_piece(word) and word.size == old word.size + piece.size
+
+  proof paragraphs.pieces_join(word, piece)
+  word.add(piece)
+}
+
+fn Speller.add(edit self, piece: Str) {
+  proved require is_piece(piece)
+
+  extend(edit @word, piece)
 }
 
 // `closer` is the markup that will end the innermost open span.
@@ -67,7 +90,7 @@ fn Speller.add_inline(edit self, inline: Inline, next: read Inline?, closer: Str
 
   match inline {
     :text(plain) => @add_text(plain.text, in_brackets: closer.starts_with("]"))
-    :code(code) => @word.add(spelling.code_span(code.text) else spelling.missed_obstacle())
+    :code(code) => @add(spelling.code_span(code.text) else spelling.missed_obstacle())
     :bold(span) => @add_styled(:bold, span.content, next, closer)
     :italic(span) => @add_styled(:italic, span.content, next, closer)
     :link(link) => @add_link(link)
@@ -81,7 +104,7 @@ fn Speller.add_text(edit self, text: Str, in_brackets: Bool) {
     after_spaces = rest.trim_start_chars(" ")
     @add_spaces(rest.size - after_spaces.size)
     (word, _) = after_spaces.cut(' ')
-    @word.add(spelling.plain_word(word, in_brackets))
+    @add(spelling.plain_word(word, in_brackets))
     rest = after_spaces[word.size..]
   }
 }
@@ -94,15 +117,19 @@ fn Speller.add_spaces(edit self, count: Int) {
     left -= 1
   }
 
-  if left > 0 { @word.add(spelling.verbatim(" ".repeat(left))) }
+  if left > 0 { @add(spelling.verbatim(" ".repeat(left))) }
 }
 
-fn Speller.end_word(edit self) { @words.push(replace(edit @word, "")) }
+fn Speller.end_word(edit self) {
+  proved require not @word.is_empty()
+
+  @words.push(replace(edit @word, ""))
+}
 
 fn Speller.add_break(edit self) {
-  if @is_one_line { return @word.add(inline_break) }
+  if @is_one_line { return @add(inline_break) }
 
-  @word.add(`\`)
+  @add(`\`)
   @end_word()
   @runs.push(replace(edit @words, []))
 }
@@ -115,9 +142,9 @@ fn Speller.add_styled(edit self, style: Style, content: [Inline], next: read Inl
   can_use_marks = not touches_word and has_solid_edges(content) and outer != style.mark
   (opener, closer) = if can_use_marks { (style.mark, style.mark) } else { (style.opener, "]") }
 
-  @word.add(opener)
+  @add(opener)
   @add_content(content, closer)
-  @word.add(closer)
+  @add(closer)
 }
 
 // A star or an underscore only works with no white space on its inner side.
@@ -133,11 +160,11 @@ fn Speller.add_link(edit self, link: Link) {
   proved require spellable.one_inline(:link(link))
 
   target = spelling.link_target(link.target) else spelling.missed_obstacle()
-  @word.add("[[{target}")
+  @add("[[{target}")
   if not (link.content is [:text(label)] and label.text == link.target) {
-    @word.add("|")
+    @add("|")
     @add_content(link.content, closer: "]]")
   }
 
-  @word.add("]]")
+  @add("]]")
 }

@@ -2,9 +2,12 @@
 // is none. Each prefers the plainest one.
 import unicode
 import ./page { Block }
+import ./paragraphs { is_piece, is_word }
 
 // Python's white space, which the old parser collapses and strips.
 pub fn is_space(c: Char) -> Bool {
+  claim result == paragraphs.is_space(Int(c))
+
   Int(c) is 0x09..=0x0d | 0x1c..=0x20 | 0x85 | 0xa0 | 0x1680 | 0x2000..=0x200a | 0x2028 | 0x2029
     | 0x202f | 0x205f | 0x3000
 }
@@ -13,10 +16,17 @@ pub fn is_space(c: Char) -> Bool {
 pub fn is_word_byte(byte: u8?) -> Bool { byte is some('a'..='z' | 'A'..='Z' | '0'..='9') }
 
 // Nothing inside a verbatim span is markup. Its own closer is written across two spans.
-pub fn verbatim(text: Str) -> Text { "[=" + text.replace("=]", "==][=]") + "=]" }
+pub fn verbatim(text: Str) -> Text {
+  claim is_word(result)
+
+  "[=" + text.replace("=]", "==][=]") + "=]"
+}
 
 // Whether a word has something that the parser could misread, and that a backslash can't escape.
 fn needs_verbatim(word: Str, in_brackets: Bool) -> Bool {
+  claim result or (word != `{` and not word.starts_with(`{{`))
+  claim result or is_spaceless(word)
+
   // A brace at the end could pair up with the opener of a code span that follows.
   if word.has('`') or word.contains(`{{`) or word.ends_with(`{`) { return true }
   if in_brackets and word.has(']') { return true }
@@ -27,18 +37,45 @@ fn needs_verbatim(word: Str, in_brackets: Bool) -> Bool {
     }
   }
 
-  word.chars.any(is_space)
+  has_space(word)
+}
+
+fn has_space(word: Str) -> Bool {
+  claim result or is_spaceless(word)
+
+  for c in word.chars {
+    invariant if is_spaceless(_rest) { is_spaceless(word) }
+
+    if is_space(c) { return true }
+  }
+
+  false
+}
+
+spec fn is_spaceless(text: [u8]) -> Bool {
+  every c in utf8_chars(text) { not paragraphs.is_space(c) }
 }
 
 // `in_brackets` says that the innermost open span is closed by a bracket.
 pub fn plain_word(word: Str, in_brackets: Bool) -> Text {
+  claim is_piece(result)
+
   if needs_verbatim(word, in_brackets) { return verbatim(word) }
+
+  proof {
+    paragraphs.spaceless_is_solid(word)
+    paragraphs.escaping_keeps_piece(word, `\`, `\\`)
+    paragraphs.escaping_keeps_piece(word.replace(`\`, `\\`), "*", `\*`)
+    paragraphs.escaping_keeps_piece(word.replace(`\`, `\\`).replace("*", `\*`), "[", `\[`)
+  }
+
   word.replace(`\`, `\\`).replace("*", `\*`).replace("[", `\[`)
 }
 
 // Code has no escapes, so it has no spelling if it would end both kinds of span early.
 pub fn code_span(code: Str) -> Text? {
   claim (result is none) == (code.has('`') and (code.contains("}}") or code.ends_with("}")))
+  claim if result is some(span) { is_piece(span) }
 
   if not code.has('`') { return "`{code}`" }
   if code.contains("}}") or code.ends_with("}") { return none }

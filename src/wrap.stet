@@ -1,17 +1,5 @@
 // Breaks a paragraph into lines, none of which the old parser would take for the start of a block.
-
-// The old parser's HEADING and MARKER patterns: a line that begins with such a word starts a
-// heading or a list item.
-spec fn opens_block(word: Str) -> Bool {
-  word == "*"
-    or word == "-"
-    or word == "="
-    or word == "=="
-    or word == "==="
-    or (word.size >= 2
-      and word[word.size - 1] is '.' | ')'
-      and every at in 0..word.size - 1 { '0' <= word[at] <= '9' })
-}
+import ./paragraphs { is_word, opens_block }
 
 spec fn stands_for(spelled: Str, word: Str) -> Bool {
   spelled == word or (opens_block(word) and spelled.bytes == "[=".bytes + word.bytes + "=]".bytes)
@@ -33,6 +21,7 @@ fn is_marker(word: Str) -> Bool {
 // Spells a word for the start of a line. A marker goes in a verbatim span, which reads the same.
 fn leading(word: Str) -> Text {
   claim not opens_block(result) and stands_for(result, word)
+  claim if is_word(word) { is_word(result) }
 
   if is_marker(word) { "[={word}=]" } else { word }
 }
@@ -56,11 +45,13 @@ fn line_end(words: [Text], start: Size, width: Int) -> Size {
   if end == start { full } else { end }
 }
 
-// Returns the words of each line. They're already spelled as markup, and one that's wider than
-// `width` gets a line to itself.
-pub fn lines(words: [Text], width: Int) -> List<List<Text>> {
+fn words_by_line(words: [Text], width: Int) -> List<List<Text>> {
+  proved require every word in words { is_word(word) }
+
   // No line is blank, which would end the paragraph, or begins with a marker.
-  claim every line in result { line.size > 0 and not opens_block(line[0]) }
+  claim every line in result {
+    line.size > 0 and is_word(line[0]) and not opens_block(line[0])
+  }
 
   // Every word is kept, in order, and only a marker is ever respelled.
   spec placed = result.flat_map(line => line)
@@ -79,4 +70,28 @@ pub fn lines(words: [Text], width: Int) -> List<List<Text>> {
   }
 
   wrapped
+}
+
+// The words are already spelled as markup, and one that's wider than `width` gets a line to itself.
+pub fn lines(words: [Text], width: Int) -> List<Text> {
+  proved require every word in words { is_word(word) }
+
+  // The old parser takes each whole line for part of a paragraph.
+  claim every line in result { paragraphs.is_line(line) }
+
+  // A line is just its words, with one space between each two.
+  spec placed = words_by_line(words, width)
+  claim result.size == placed.size and every at, line in result { line == placed[at].join(" ") }
+
+  words_by_line(words, width).map(joined)
+}
+
+fn joined(line: [Text]) -> Text {
+  claim if line.first() is some(word) and is_word(word) and not opens_block(word) {
+    paragraphs.is_line(result)
+  } by {
+    paragraphs.words_make_line(line)
+  }
+
+  line.join(" ")
 }

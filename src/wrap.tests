@@ -2,7 +2,7 @@ import ./build { prose }
 import ./legacy
 
 fn wrapped(sentence: Str, width: Int) -> Text {
-  lines(sentence.words().map(word => "{word}"), width).map(line => line.join(" ")).join("\n")
+  lines(sentence.words().map(word => "{word}"), width).join("\n")
 }
 
 test "lines are filled up to the width, counted in characters" {
@@ -51,4 +51,19 @@ test "wrapped words fit, and the old parser reads them as the same paragraph" (
   markup = wrapped(sentence, width)
   expect legacy.parse(markup).blocks == [prose(sentence)]
   expect markup.lines().all(line => line.char_count() <= width or not line.has(' '))
+}
+
+// The proofs rest on paragraphs.stet's account of the parser, so this holds it to the real one.
+test "a short word is a marker exactly when the old parser opens a block with it" {
+  symbols: List<Text> = ["", "*", "-", "=", "0", "9", ".", ")", "+", "#", "a", "٣"]
+  for a in symbols[1..] {
+    for b in symbols {
+      for c in symbols {
+        for last in ["", "=", ".", ")"] {
+          word = "{a}{b}{c}{last}"
+          expect is_marker(word) == (legacy.parse("a\n{word} b").blocks.size == 2)
+        }
+      }
+    }
+  }
 }

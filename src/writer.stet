@@ -3,6 +3,7 @@ import ./faults
 import ./inlines
 import ./obstacles { Obstacle }
 import ./page { Block, Heading, Inline, ItemList, Page }
+import ./paragraphs
 import ./spellable
 import ./spelling
 import ./wrap
@@ -63,10 +64,9 @@ fn heading_line(heading: Heading) -> Text {
 
 fn paragraph_lines(content: [Inline], width: Int) -> List<Text> {
   proved require spellable.all_content(content)
+  claim every line in result { paragraphs.is_line(line) }
 
-  inlines.paragraph_runs(content)
-    .flat_map(words => wrap.lines(words, width))
-    .map(line => line.join(" "))
+  inlines.paragraph_runs(content).flat_map(words => wrap.lines(words, width))
 }
 
 fn literal_lines(literal: Str, previous: read Block?) -> List<Text> {

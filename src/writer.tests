@@ -1,4 +1,4 @@
-import ./build { bullets, heading, literal, page_of, paragraph, prose, steps, text }
+import ./build { bullets, code, heading, literal, page_of, paragraph, prose, steps, text }
 import ./legacy
 
 // Returns the blocks' markup, after checking that the old parser reads it back.
@@ -66,4 +66,10 @@ test "the widest and the narrowest widths don't overflow" {
   list = [bullets([[prose("a b")]])]
   expect written(list, Int.max_value()) == "* a b\n"
   expect written(list, Int.min_value()) == "* a\n  b\n"
+}
+
+test "no wrapped line is a fence, or hides a marker before odd white space" {
+  expect written([prose("a \{\{\{ -\u{a0}b")], 1) == "a\n[=\{\{\{=]\n[=-\u{a0}b=]\n"
+  expect written([paragraph([text("a "), code("- b"), text(" "), code("\{ `")])], 1)
+    == "a\n`- b`\n\{\{\{ `}}\n"
 }
