@@ -23,5 +23,7 @@
 - The width is 72 unless it's given, counts characters, and includes the indent. Headings, literal
   blocks, code spans and single words are never broken, so they may be wider.
 - The old writer's markup is judged but never saved. Its column says "failed" if the old module
-  raised an exception or the result nested too deeply, and "not tried" for an unreadable article.
-  It has no effect on the exit code.
+  raised an exception or crashed, or the result nested too deeply, and "not tried" for an unreadable
+  article. It has no effect on the exit code.
+- If Python crashes while it reads the new markup, that page isn't written, and the run goes on with
+  a new Python process. A crash also leaves a trace on standard error.

@@ -28,6 +28,13 @@ pub fn convert(article: Path, output: Path, width: Int) -> Conversion {
       and any read_article(from) returned page { from == article and legacy.gave_back(page, saved) }
   }
 
+  // An article's faults are all handed to the caller.
+  claim every read_article(_) returned page {
+    faults.in_page(page).is_empty()
+      or (result.problem is some(:inexpressible(found))
+        and obstacles.as_faults(found) == faults.in_page(page))
+  }
+
   // The old writer is judged by the same parser, on its own markup for this article.
   claim if result.old_writer is some(:intact) {
     any read_article(from) returned page {

@@ -67,6 +67,13 @@ fn convert_folder(articles: Path, out: Path, width: Width) -> List<Row> {
     every row in result { was_converted(row, articles, out, width) }
   }
 
+  // Whatever kept a page from being written is passed on to the user.
+  claim after convert.convert(_, _, _) returned conversion {
+    if conversion.problem is some(problem) {
+      any complain(_, messages) returned _ { messages == report.messages(problem) }
+    }
+  }
+
   file_names = io.list_names(articles)
   io.make_folders(out)
   earlier_files = Set.of(io.list_names(out))

@@ -19,11 +19,19 @@ def nested_lists(depth):
     return blocks
 
 
+def nested_spans(depth):
+    block = paragraph("nine - five")
+    for _ in range(depth):
+        block["content"] = [{"type": "bold", "content": block["content"]}]
+    return [block]
+
+
 pages = {
     "long": [paragraph("some words - and 1. more_ *x* " * 30_000)],
     "markers": [paragraph("- " * 100_000)],
     "steps": [{"type": "list", "ordered": True, "items": [[paragraph("a")]] * 20_000}],
     "deepest": nested_lists(DEEPEST),
+    "deepest-spans": nested_spans(DEEPEST),
     "too-deep": nested_lists(DEEPEST + 1),
     **{f"page-{number}": [paragraph("Hello")] for number in range(1_000)},
 }
@@ -35,7 +43,7 @@ run = subprocess.run([os.environ["PROGRAM"], "in", "out"], capture_output=True, 
 assert run.returncode == 1, run.stderr
 [error] = run.stderr.splitlines()
 assert error.startswith("too-deep.json: ") and error.endswith("is nested too deeply"), error
-assert run.stdout.endswith("and the new writer 1,004.\n"), run.stdout[-200:]
+assert run.stdout.endswith("and the new writer 1,005.\n"), run.stdout[-200:]
 assert set(os.listdir("out")) == {f"{name}.help" for name in pages if name != "too-deep"}
 for name in ["long", "markers"]:
     assert max(map(len, Path(f"out/{name}.help").read_text().splitlines())) <= 72
