@@ -1,0 +1,19 @@
+#!/bin/sh
+# Gives the built program, $PROGRAM, things that are only named like articles. None of them may keep
+# the last page from being written.
+set -eu
+mkdir in in/folder.json
+mkfifo in/pipe.json
+ln -s nowhere in/dangling.json
+ln -s loop.json in/loop.json
+: > in/empty.json
+printf '\377\376' > in/binary.json
+echo '{"blocks": [{"type": "literal", "text": "\ud800"}]}' > in/surrogate.json
+echo '{"blocks": [{"type": "literal", "text": "z"}]}' > in/z.json
+
+code=0
+timeout 60 "$PROGRAM" in out > report 2> errors || code=$?
+test "$code" = 1
+test "$(grep -c "json: can't be read: " errors)" = 7
+test "$(ls out)" = z.help
+test "$(tail -n 1 report)" = "Of 8 pages, the old writer gets 1 through intact, and the new writer 1."
