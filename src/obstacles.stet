@@ -88,24 +88,14 @@ fn Search.in_items(edit self, items: [List<Block>], parent: Str) {
   claim @adds(old self, faults.in_items(items, items.size, parent))
   claim if @found.is_empty() { spellable.all_items(items) }
 
-  for at, item in items {
-    invariant @adds(old self, faults.in_items(items, at, parent))
-    invariant if @found.is_empty() { spellable.all_items(items[..at]) }
-
-    @in_blocks(item, "{parent}.items[{at}]")
-  }
+  for at, item in items { @in_blocks(item, "{parent}.items[{at}]") }
 }
 
 fn Search.in_content(edit self, content: [Inline], parent: Str, in_link: Bool) {
   claim @adds(old self, faults.in_content(content, content.size, parent, in_link))
   claim if @found.is_empty() { spellable.all_content(content) }
 
-  for at, inline in content {
-    invariant @adds(old self, faults.in_content(content, at, parent, in_link))
-    invariant if @found.is_empty() { spellable.all_content(content[..at]) }
-
-    @in_inline(inline, "{parent}.content[{at}]", in_link)
-  }
+  for at, inline in content { @in_inline(inline, "{parent}.content[{at}]", in_link) }
 }
 
 fn Search.in_inline(edit self, inline: Inline, here: Str, in_link: Bool) {
@@ -132,11 +122,7 @@ fn Search.in_inline(edit self, inline: Inline, here: Str, in_link: Bool) {
 fn Search.in_lines(edit self, text: Str, path: Str) {
   claim @adds(old self, faults.in_lines(text.bytes.parts('\n'), path))
 
-  for row, line in text.split('\n').list() {
-    invariant @adds(old self, faults.in_lines(text.bytes.parts('\n')[..row], path))
-
-    @in_characters(line, "{path}, line {row + 1}")
-  }
+  for row, line in text.split('\n').list() { @in_characters(line, "{path}, line {row + 1}") }
 }
 
 fn Search.in_characters(edit self, text: Str, path: Str) {
@@ -144,9 +130,7 @@ fn Search.in_characters(edit self, text: Str, path: Str) {
 
   var position = 0
   for c in text.chars {
-    invariant 0 <= position <= utf8_chars(text).size
     invariant utf8_chars(_rest) == utf8_chars(text)[position..]
-    invariant @adds(old self, faults.in_characters(utf8_chars(text)[..position], path))
 
     position += 1
     if lost_character(c) is some(reason) { @report("{path}, character {position}", reason) }

@@ -50,9 +50,7 @@ fn tidy_blocks(blocks: [Block]) -> List<Block> {
 
   var tidied = List<Block>()
   for at, block in blocks {
-    invariant reading.of_blocks(tidied) == reading.of_blocks(blocks[..at])
     invariant spelling.absorbs_indent(tidied.last()) == spelling.absorbs_indent(blocks.get(at - 1))
-    invariant if spellable.all_blocks(blocks) { spellable.all_blocks(tidied) }
 
     tidied.push(tidy_block(block))
   }
@@ -80,12 +78,7 @@ fn tidy_items(items: [List<Block>]) -> List<List<Block>> {
   claim if spellable.all_items(items) { spellable.all_items(result) }
 
   var tidied = List<List<Block>>()
-  for at, item in items {
-    invariant reading.of_items(tidied) == reading.of_items(items[..at])
-    invariant if spellable.all_items(items) { spellable.all_items(tidied) }
-
-    tidied.push(tidy_blocks(item))
-  }
+  for item in items { tidied.push(tidy_blocks(item)) }
 
   tidied
 }

@@ -61,18 +61,6 @@ spec fn is_marker_byte(byte: u8) -> Bool { byte is '*' | '-' | '=' | '.' | ')' |
 pub proof fn pieces_join(a: [u8], b: [u8]) {
   require is_piece(a), is_piece(b)
   claim is_piece(a + b)
-
-  solids_join(a, b)
-}
-
-proof fn solids_join(a: [u8], b: [u8]) {
-  require is_solid(a), is_solid(b)
-  claim is_solid(a + b)
-
-  if a.size > 0 and is_marker_byte(a[0]) {
-    solids_join(a[1..], b)
-    prove (a + b)[1..] == a[1..] + b
-  }
 }
 
 pub proof fn spaceless_is_solid(text: [u8]) {
@@ -80,11 +68,7 @@ pub proof fn spaceless_is_solid(text: [u8]) {
   claim is_solid(text)
 
   if text.size > 0 {
-    prove utf8_whole(text, 0) and utf8_chars(text)[0] == utf8_point(text, 0)
-    if is_marker_byte(text[0]) {
-      prove utf8_chars(text[1..]) == utf8_chars(text)[1..]
-      spaceless_is_solid(text[1..])
-    }
+    if is_marker_byte(text[0]) { spaceless_is_solid(text[1..]) }
   }
 }
 
@@ -99,7 +83,6 @@ pub proof fn escaping_keeps_piece(text: [u8], special: [u8], escaped: [u8]) {
   if text.find_bytes(special) is some(at) {
     rest = escaped + text[at + 1..].replace(special, escaped)
     backslash_keeps_solid(text, at, rest)
-    prove replaced == text[..at] + rest
   }
 }
 
@@ -107,10 +90,7 @@ proof fn backslash_keeps_solid(text: [u8], at: Int, rest: [u8]) {
   require is_solid(text), 0 <= at < text.size, text[at] < 128, rest.starts_with(`\`)
   claim is_solid(text[..at] + rest)
 
-  if at > 0 and is_marker_byte(text[0]) {
-    backslash_keeps_solid(text[1..], at - 1, rest)
-    prove (text[..at] + rest)[1..] == text[1..][..at - 1] + rest
-  }
+  if at > 0 and is_marker_byte(text[0]) { backslash_keeps_solid(text[1..], at - 1, rest) }
 }
 
 // Only its first word decides what the parser takes a line for.
@@ -143,10 +123,6 @@ proof fn marker_is_inside_word(word: [u8], line: [u8], end: Int) {
   require 0 < end <= line.size, opens_block(line[..end])
   claim end < word.size and not starts_with_space(line[end..])
 
-  prove every at in 0..end { is_marker_byte(line[..end][at]) }
-  prove line[..word.size] == word
-  prove end < word.size
-
   solid_after_marker(word, end)
 }
 
@@ -154,8 +130,5 @@ proof fn solid_after_marker(text: [u8], end: Int) {
   require is_solid(text), 0 <= end <= text.size, every at in 0..end { is_marker_byte(text[at]) }
   claim is_solid(text[end..])
 
-  if end > 0 {
-    solid_after_marker(text, end - 1)
-    prove text[end - 1..][1..] == text[end..]
-  }
+  if end > 0 { solid_after_marker(text, end - 1) }
 }

@@ -44,8 +44,6 @@ fn has_space(word: Str) -> Bool {
   claim result or is_spaceless(word)
 
   for c in word.chars {
-    invariant if is_spaceless(_rest) { is_spaceless(word) }
-
     if is_space(c) { return true }
   }
 
@@ -65,8 +63,6 @@ pub fn plain_word(word: Str, in_brackets: Bool) -> Text {
   proof {
     paragraphs.spaceless_is_solid(word)
     paragraphs.escaping_keeps_piece(word, `\`, `\\`)
-    paragraphs.escaping_keeps_piece(word.replace(`\`, `\\`), "*", `\*`)
-    paragraphs.escaping_keeps_piece(word.replace(`\`, `\\`).replace("*", `\*`), "[", `\[`)
   }
 
   word.replace(`\`, `\\`).replace("*", `\*`).replace("[", `\[`)

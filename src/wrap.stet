@@ -60,8 +60,6 @@ fn words_by_line(words: [Text], width: Int) -> List<List<Text>> {
 
   var wrapped = List<List<Text>>(), start: Size = 0
   while start < words.size {
-    invariant start <= words.size and wrapped.flat_map(line => line).size == start
-
     end = line_end(words, start, width)
     var line = copy words[start..end]
     line[0] = leading(words[start])
