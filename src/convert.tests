@@ -1,3 +1,4 @@
+import glue
 import sim
 import system { FakeDisk }
 
@@ -32,7 +33,7 @@ test "a page that's missing or can't be expressed isn't saved" {
 
 test "a page isn't saved if the parser reads it as anything else" {
   page = read_article("dash")
-  legacy.Helpmark.parse.answer_next(each(`{"blocks": []}`, "not a page"))
+  legacy.Helpmark.parse.answer_next(each(:ok(`{"blocks": []}`), :ok("not a page"), :malformed))
   expect publish(page, "out", 72) fails :not_read_back(_)
   expect not io.exists("out")
 }
@@ -43,12 +44,14 @@ type DyingWriter {}
 
 DyingParser is legacy.Helpmark {
   forward write
-  fn parse(self, _markup: Str) -> Text { panic("the library's process ended") }
+  fn parse(self, _markup: Str) -> legacy.Helpmark.parse { panic("the library's process ended") }
 }
 
 DyingWriter is legacy.Helpmark {
   forward parse
-  fn write(self, _page: Str, _width: Int) -> Text { panic("the library's process ended") }
+  fn write(self, _page: Str, _width: Int) -> legacy.Helpmark.write {
+    panic("the library's process ended")
+  }
 }
 
 test "if Python dies in the parser, only that page is lost" {
@@ -69,4 +72,9 @@ test "if Python dies in the old writer, the page is still written" {
   }
 
   expect io.read_text("out") == "[=-=] a\n"
+}
+
+test "if the old writer raises an exception or gives no answer, the page is still written" {
+  legacy.Helpmark.write.answer_next(each(:failed(glue.LibraryError { message: "no" }), :malformed))
+  expect convert("dash", "out", 72) is Conversion { old_writer: some(:failed(_)), problem: none }
 }

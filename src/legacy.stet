@@ -8,18 +8,28 @@ import ./reading
 // Pages cross as JSON, which is the form that the old module has always worked on. A call panics if
 // Python's process dies, so each one is isolated, or it would end the run for every later page.
 pub port Helpmark {
-  parse(markup: Str) readonly -> Text fails glue.LibraryError
-  write(page: Str, width: Int) readonly -> Text fails glue.LibraryError
+  parse(markup: Str) readonly within forever -> ok(Text) | failed(glue.LibraryError)
+  write(page: Str, width: Int) readonly within forever -> ok(Text) | failed(glue.LibraryError)
 }
 
 // Returns the page that the help viewer would show. It fails if the markup nests too deeply, for
 // Python or for an article's JSON, or if Python's process dies.
-pub fn parse(markup: Str) -> Page { Page.from_json(tasks.isolated(() => Helpmark.parse(markup))) }
+pub fn parse(markup: Str) -> Page {
+  match tasks.isolated(() => Helpmark.parse(markup)) {
+    :ok(shown) => Page.from_json(shown)
+    :failed(e) => fail e
+    :timed_out | :canceled | :malformed => fail NoAnswer {}
+  }
+}
 
 // Returns what the old, careless writer makes of a page.
 pub fn write(page: Page, width: Int) -> Text {
   source = json.encode_deep(page)
-  tasks.isolated(() => Helpmark.write(source, width))
+  match tasks.isolated(() => Helpmark.write(source, width)) {
+    :ok(markup) => markup
+    :failed(e) => fail e
+    :timed_out | :canceled | :malformed => fail NoAnswer {}
+  }
 }
 
 // What becomes of a page on its way through the old parser.

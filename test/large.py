@@ -41,6 +41,7 @@ for name, blocks in pages.items():
 
 run = subprocess.run([os.environ["PROGRAM"], "in", "out"], capture_output=True, text=True)
 assert run.returncode == 1, run.stderr
+assert len(run.stderr.splitlines()) == 1, run.stderr
 [error] = run.stderr.splitlines()
 assert error.startswith("too-deep.json: ") and error.endswith("is nested too deeply"), error
 assert run.stdout.endswith("and the new writer 1,005.\n"), run.stdout[-200:]
