@@ -18,6 +18,8 @@ pub data Conversion {
   problem: Problem?,
 }
 
+spec fn is_brief(limit: Duration?) -> Bool { limit is some(time) and time <= 30s }
+
 pub fn convert(article: Path, output: Path, width: Int) -> Conversion {
   // A page has no problem exactly when it was saved.
   claim (result.problem is none) == (io.save returned _)
@@ -43,6 +45,12 @@ pub fn convert(article: Path, output: Path, width: Int) -> Conversion {
   }
 
   claim (result.old_writer is none) == (read_article failed _)
+
+  // Python can't hold up the run with work that only the report needs.
+  claim before legacy.Helpmark.write(_, _, limit) { is_brief(limit) }
+  claim before legacy.Helpmark.parse(given, limit) {
+    is_brief(limit) or any writer.write(_, _) returned markup { markup == given }
+  }
 
   page = read_article(article) catch problem { return Conversion { old_writer: none, problem } }
   old_writer = legacy.try_old_writer(page, width)
@@ -76,6 +84,9 @@ fn publish(page: Page, output: Path, width: Int) {
   claim if fails :inexpressible(found) { obstacles.as_faults(found) == faults.in_page(page) }
 
   claim succeeds == (io.save returned _)
+
+  // No page is refused for being slow to check.
+  claim before legacy.Helpmark.parse(_, limit) { limit is none }
 
   markup = writer.write(page, width) catch e { fail Problem.inexpressible(e.obstacles) }
 

@@ -44,12 +44,14 @@ type DyingWriter {}
 
 DyingParser is legacy.Helpmark {
   forward write
-  fn parse(self, _markup: Str) -> legacy.Helpmark.parse { panic("the library's process ended") }
+  fn parse(self, _markup: Str, _limit: Duration?) -> legacy.Helpmark.parse {
+    panic("the library's process ended")
+  }
 }
 
 DyingWriter is legacy.Helpmark {
   forward parse
-  fn write(self, _page: Str, _width: Int) -> legacy.Helpmark.write {
+  fn write(self, _page: Str, _width: Int, _limit: Duration?) -> legacy.Helpmark.write {
     panic("the library's process ended")
   }
 }

@@ -8,14 +8,17 @@ import ./reading
 // Pages cross as JSON, which is the form that the old module has always worked on. A call panics if
 // Python's process dies, so each one is isolated, or it would end the run for every later page.
 pub port Helpmark {
-  parse(markup: Str) readonly within forever -> ok(Text) | failed(glue.LibraryError)
-  write(page: Str, width: Int) readonly within forever -> ok(Text) | failed(glue.LibraryError)
+  parse(markup: Str, limit: Duration?) readonly within forever
+    -> ok(Text) | failed(glue.LibraryError)
+
+  write(page: Str, width: Int, limit: Duration?) readonly within forever
+    -> ok(Text) | failed(glue.LibraryError)
 }
 
 // Returns the page that the help viewer would show. It fails if the markup nests too deeply, for
 // Python or for an article's JSON, or if Python's process dies.
-pub fn parse(markup: Str) -> Page {
-  match tasks.isolated(() => Helpmark.parse(markup)) {
+pub fn parse(markup: Str, limit: Duration? = none) -> Page {
+  match tasks.isolated(() => Helpmark.parse(markup, limit)) {
     :ok(shown) => Page.from_json(shown)
     :failed(e) => fail e
     :timed_out | :canceled | :malformed => fail NoAnswer {}
@@ -23,9 +26,9 @@ pub fn parse(markup: Str) -> Page {
 }
 
 // Returns what the old, careless writer makes of a page.
-pub fn write(page: Page, width: Int) -> Text {
+pub fn write(page: Page, width: Int, limit: Duration? = none) -> Text {
   source = json.encode_deep(page)
-  match tasks.isolated(() => Helpmark.write(source, width)) {
+  match tasks.isolated(() => Helpmark.write(source, width, limit)) {
     :ok(markup) => markup
     :failed(e) => fail e
     :timed_out | :canceled | :malformed => fail NoAnswer {}
@@ -43,12 +46,12 @@ pub spec fn gave_back(page: Page, markup: [u8]) -> Bool {
 }
 
 // Says whether the old parser reads `markup` as `page`.
-pub fn read_back(page: Page, markup: Str) -> Outcome {
+pub fn read_back(page: Page, markup: Str, limit: Duration? = none) -> Outcome {
   claim (result is :intact)
     == any parse(given) returned answer { given == markup and answer == page.tidied() }
   claim if result is :intact { gave_back(page, markup) }
 
-  shown = parse(markup) catch e { return :failed("{e}") }
+  shown = parse(markup, limit) catch e { return :failed("{e}") }
   meant = page.tidied()
   if shown == meant { return :intact }
 
