@@ -24,6 +24,8 @@
   blocks, code spans and single words are never broken, so they may be wider.
 - The old writer's markup is judged but never saved. Its column says "failed" if the old module
   raised an exception or crashed, or the result nested too deeply, and "not tried" for an unreadable
-  article. It has no effect on the exit code.
+  article. It says "too slow" if the old writer, or the parser on its markup, was stopped after 30
+  seconds, and that page doesn't count as intact. It has no effect on the exit code.
+- Reading the new markup back has no time limit, so no page is refused for being slow.
 - If Python crashes while it reads the new markup, that page isn't written, and the run goes on with
   a new Python process. A crash also leaves a trace on standard error.

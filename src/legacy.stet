@@ -7,19 +7,23 @@ import ./reading
 
 // Pages cross as JSON, which is the form that the old module has always worked on. A call panics if
 // Python's process dies, so each one is isolated, or it would end the run for every later page.
+//
+// Stet can't interrupt a call, so Python is given the time limit, and answers none if it runs out.
 pub port Helpmark {
   parse(markup: Str, limit: Duration?) readonly within forever
-    -> ok(Text) | failed(glue.LibraryError)
+    -> ok(Text?) | failed(glue.LibraryError)
 
   write(page: Str, width: Int, limit: Duration?) readonly within forever
-    -> ok(Text) | failed(glue.LibraryError)
+    -> ok(Text?) | failed(glue.LibraryError)
 }
 
+pub data TooSlow {}
+
 // Returns the page that the help viewer would show. It fails if the markup nests too deeply, for
-// Python or for an article's JSON, or if Python's process dies.
+// Python or for an article's JSON, if it takes longer than `limit`, or if Python's process dies.
 pub fn parse(markup: Str, limit: Duration? = none) -> Page {
   match tasks.isolated(() => Helpmark.parse(markup, limit)) {
-    :ok(shown) => Page.from_json(shown)
+    :ok(shown) => Page.from_json(shown else fail TooSlow {})
     :failed(e) => fail e
     :timed_out | :canceled | :malformed => fail NoAnswer {}
   }
@@ -29,14 +33,14 @@ pub fn parse(markup: Str, limit: Duration? = none) -> Page {
 pub fn write(page: Page, width: Int, limit: Duration? = none) -> Text {
   source = json.encode_deep(page)
   match tasks.isolated(() => Helpmark.write(source, width, limit)) {
-    :ok(markup) => markup
+    :ok(markup) => markup else fail TooSlow {}
     :failed(e) => fail e
     :timed_out | :canceled | :malformed => fail NoAnswer {}
   }
 }
 
 // What becomes of a page on its way through the old parser.
-pub type Outcome = intact | damaged(first_block: Size) | failed(reason: Text)
+pub type Outcome = intact | damaged(first_block: Size) | too_slow | failed(reason: Text)
 
 // The old parser was given this markup, and answered with the page's own text and structure.
 pub spec fn gave_back(page: Page, markup: [u8]) -> Bool {
@@ -51,7 +55,10 @@ pub fn read_back(page: Page, markup: Str, limit: Duration? = none) -> Outcome {
     == any parse(given) returned answer { given == markup and answer == page.tidied() }
   claim if result is :intact { gave_back(page, markup) }
 
-  shown = parse(markup, limit) catch e { return :failed("{e}") }
+  shown = parse(markup, limit) catch e {
+    return if e is TooSlow(_) { :too_slow } else { :failed("{e}") }
+  }
+
   meant = page.tidied()
   if shown == meant { return :intact }
 
@@ -66,9 +73,14 @@ pub spec fn survived_old_writer(page: Page, width: Int) -> Bool {
   }
 }
 
-pub fn try_old_writer(page: Page, width: Int) -> Outcome {
+// The old writer gets `limit`, and so does the parser. It can need hours for a long line of
+// brackets that the old writer left unclosed.
+pub fn try_old_writer(page: Page, width: Int, limit: Duration = 30s) -> Outcome {
   claim if result is :intact { survived_old_writer(page, width) }
 
-  markup = write(page, width) catch e { return :failed("{e}") }
-  read_back(page, markup)
+  markup = write(page, width, limit) catch e {
+    return if e is TooSlow(_) { :too_slow } else { :failed("{e}") }
+  }
+
+  read_back(page, markup, limit)
 }

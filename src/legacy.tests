@@ -98,3 +98,15 @@ test "a block that's missing or extra is damage" {
 test "an exception in the old module is a failure of that page" {
   expect try_old_writer(page_of([prose("[b:".repeat(5000))]), 20) is :failed(_)
 }
+
+test "the old parser is stopped when its time is up, and the next call is answered" {
+  title = each("[[", "[= ", `{{ `).repeat(100_000)
+  expect try_old_writer(page_of([heading(1, [text(title)])]), 20, limit: 200ms) == :too_slow
+  expect try_old_writer(page_of([prose("a")]), 20) == :intact
+}
+
+test "the old writer is stopped when its time is up" {
+  page = page_of([prose("a".repeat(5_000_000))])
+  expect write(page, 1, limit: 200ms) fails TooSlow {}
+  expect try_old_writer(page, 1, limit: 200ms) == :too_slow
+}

@@ -57,6 +57,7 @@ fn describe(outcome: Outcome) -> Text {
   match outcome {
     :intact => "intact"
     :damaged(at) => "damaged at blocks[{at}]"
+    :too_slow => "too slow"
     :failed(_) => "failed"
   }
 }

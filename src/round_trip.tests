@@ -201,3 +201,12 @@ test "every scrap is safe on both sides of every spelling, inside every span" {
     }
   }
 }
+
+// A run gives the new markup no time limit, so it mustn't have what the parser is slow on.
+test "a long line of any one scrap is quick to read back" {
+  set_time_limit(120s)
+  for scrap in scraps {
+    page = page_of([heading(1, [text(scrap.repeat(40_000))])])
+    expect legacy.read_back(page, writer.write(page, 72), limit: 5s) == :intact
+  }
+}

@@ -45,6 +45,7 @@ assert len(run.stderr.splitlines()) == 1, run.stderr
 [error] = run.stderr.splitlines()
 assert error.startswith("too-deep.json: ") and error.endswith("is nested too deeply"), error
 assert run.stdout.endswith("and the new writer 1,005.\n"), run.stdout[-200:]
+assert "too slow" not in run.stdout
 assert set(os.listdir("out")) == {f"{name}.help" for name in pages if name != "too-deep"}
 for name in ["long", "markers"]:
     assert max(map(len, Path(f"out/{name}.help").read_text().splitlines())) <= 72
