@@ -7,6 +7,7 @@ mkfifo in/pipe.json
 ln -s nowhere in/dangling.json
 ln -s loop.json in/loop.json
 : > in/empty.json
+python3 -c 'open("in/huge.json", "w").truncate(1 << 40)'  # It's sparse, so it takes no disk.
 printf '\377\376' > in/binary.json
 echo '{"blocks": [{"type": "literal", "text": "\ud800"}]}' > in/surrogate.json
 echo '{"blocks": [{"type": "literal", "text": "z"}]}' > in/z.json
@@ -14,6 +15,6 @@ echo '{"blocks": [{"type": "literal", "text": "z"}]}' > in/z.json
 code=0
 timeout 60 "$PROGRAM" in out > report 2> errors || code=$?
 test "$code" = 1
-test "$(grep -c "json: can't be read: " errors)" = 7
+test "$(grep -c "json: can't be read: " errors)" = 8
 test "$(ls out)" = z.help
-test "$(tail -n 1 report)" = "Of 8 pages, the old writer gets 1 through intact, and the new writer 1."
+test "$(tail -n 1 report)" = "Of 9 pages, the old writer gets 1 through intact, and the new writer 1."
