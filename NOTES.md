@@ -17,8 +17,9 @@
 ## Other rules
 - Only the files directly in ARTICLES whose names end in .json are read, in order of name.
 - An article with an unknown field or type is refused, since skipping it could lose content.
-- An article can nest 126 lists or spans deep, which is the JSON reader's limit. A deeper one is
-  reported as unreadable. This is the one exception to rule 4.
+- An article can nest lists and spans 126 deep in all, and has to be smaller than 1 GiB. Those are
+  the JSON reader's limits, and the only exceptions to rule 4. An article that's over one is
+  reported as unreadable.
 - OUT is created if it's missing. A page's file is replaced whole, and no file is ever removed.
 - The width is 72 unless it's given, counts characters, and includes the indent. Headings, literal
   blocks, code spans and single words are never broken, so they may be wider.

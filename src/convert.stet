@@ -1,5 +1,6 @@
 // Turns one article's file into a help page's file.
 import io
+import json
 import ./faults
 import ./legacy { Outcome }
 import ./obstacles { Obstacle }
@@ -59,7 +60,11 @@ pub fn convert(article: Path, output: Path, width: Int) -> Conversion {
 }
 
 fn read_article(article: Path) -> Page {
-  source = io.read(article) catch e { fail Problem.unreadable(e.unquoted()) }
+  // The JSON reader would refuse a larger file anyway, and it might not fit in memory.
+  source = io.read(article, max_bytes: json.max_size) catch e {
+    fail Problem.unreadable(e.unquoted())
+  }
+
   Page.from_json(source) catch e { fail Problem.unreadable("{e}") }
 }
 
