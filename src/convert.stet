@@ -4,7 +4,7 @@ import json
 import ./faults
 import ./legacy { Outcome }
 import ./obstacles { Obstacle }
-import ./page { Page }
+import ./page { Page, was_decoded }
 import ./writer
 
 // Why a page wasn't written.
@@ -60,6 +60,11 @@ pub fn convert(article: Path, output: Path, width: Int) -> Conversion {
 }
 
 fn read_article(article: Path) -> Page {
+  // The page is what's in this very file.
+  claim if succeeds {
+    any io.read(from, _) returned bytes { from == article and was_decoded(bytes, result) }
+  }
+
   // The JSON reader would refuse a larger file anyway, and it might not fit in memory.
   source = io.read(article, max_bytes: json.max_size) catch e {
     fail Problem.unreadable(e.unquoted())
@@ -69,6 +74,9 @@ fn read_article(article: Path) -> Page {
 }
 
 fn publish(page: Page, output: Path, width: Int) {
+  // The claims below are about io.save, so there's no other way to change or remove a file.
+  claim never uses files except [io.save]
+
   // What's saved is exactly the markup that the old parser read back as this page.
   claim before io.save(_, saved, _) {
     any legacy.parse(given) returned shown { given.bytes == saved and shown == page.tidied() }

@@ -2,7 +2,7 @@
 import glue
 import json
 import tasks
-import ./page { Page }
+import ./page { Page, was_decoded }
 import ./reading
 
 // Pages cross as JSON, which is the form that the old module has always worked on. A call panics if
@@ -22,6 +22,13 @@ pub data TooSlow {}
 // Returns the page that the help viewer would show. It fails if the markup nests too deeply, for
 // Python or for an article's JSON, if it takes longer than `limit`, or if Python's process dies.
 pub fn parse(markup: Str, limit: Duration? = none) -> Page {
+  // The page is Python's answer for this very markup.
+  claim if succeeds {
+    any Helpmark.parse(given, _) returned :ok(some(shown)) {
+      given == markup and was_decoded(shown, result)
+    }
+  }
+
   match tasks.isolated(() => Helpmark.parse(markup, limit)) {
     :ok(shown) => Page.from_json(shown else fail TooSlow {})
     :failed(e) => fail e
@@ -31,6 +38,13 @@ pub fn parse(markup: Str, limit: Duration? = none) -> Page {
 
 // Returns what the old, careless writer makes of a page.
 pub fn write(page: Page, width: Int, limit: Duration? = none) -> Text {
+  // The markup is Python's answer for this very page and width.
+  claim if succeeds {
+    any json.encode_deep<Page>(encoded) returned sent {
+      encoded == page and Helpmark.write(sent, width) returned :ok(some(result))
+    }
+  }
+
   source = json.encode_deep(page)
   match tasks.isolated(() => Helpmark.write(source, width, limit)) {
     :ok(markup) => markup else fail TooSlow {}

@@ -34,6 +34,11 @@ pub Inline is Json {
 // An unknown field is refused, since skipping it could silently drop part of an article.
 pub fn Page.from_json(source: [u8]) -> Page { json.decode_strict<Page>(source) }
 
+// The JSON reader was given these bytes, and answered with this page.
+pub spec fn was_decoded(source: [u8], page: Page) -> Bool {
+  any Page.from_json(given) returned decoded { given == source and decoded == page }
+}
+
 // Joins neighboring texts and drops empty ones, since no reader could see where one text ends and
 // the next begins. Two pages have the same text and structure if they're equal once tidied.
 pub fn Page.tidied(self) -> Page {
