@@ -31,6 +31,11 @@ pub fn convert(article: Path, output: Path, width: Int) -> Conversion {
       and any read_article(from) returned page { from == article and legacy.gave_back(page, saved) }
   }
 
+  // That markup is just what the new writer made, at the width that was asked for.
+  claim before io.save(_, saved, _) {
+    any writer.write(_, columns) returned markup { columns == width and markup.bytes == saved }
+  }
+
   // An article's faults are all handed to the caller.
   claim every read_article(_) returned page {
     faults.in_page(page).is_empty()
@@ -45,6 +50,7 @@ pub fn convert(article: Path, output: Path, width: Int) -> Conversion {
     }
   }
 
+  claim every legacy.try_old_writer(_, _, _) returned outcome { result.old_writer == outcome }
   claim (result.old_writer is none) == (read_article failed _)
 
   // Python can't hold up the run with work that only the report needs.

@@ -92,6 +92,9 @@ pub spec fn survived_old_writer(page: Page, width: Int) -> Bool {
 pub fn try_old_writer(page: Page, width: Int, limit: Duration = 30s) -> Outcome {
   claim if result is :intact { survived_old_writer(page, width) }
 
+  // A page that Python gave back is never held against the old writer.
+  claim every read_back(_, _, _) returned outcome { result == outcome }
+
   markup = write(page, width, limit) catch e {
     return if e is TooSlow(_) { :too_slow } else { :failed("{e}") }
   }

@@ -98,6 +98,11 @@ fn convert_folder(articles: Path, out: Path, width: Width) -> List<Row> {
 }
 
 fn main() -> u8 {
+  // A good command line is always carried out, with its own folders and width.
+  claim after cli.read<Options>(_) returned options {
+    convert_folder(options.articles.path(), options.out.path(), options.width) called
+  }
+
   // The report is about the pages that were converted.
   claim before io.write_stdout(printed) {
     any convert_folder(_, _, _) returned rows { printed == report.comparison(rows).bytes }

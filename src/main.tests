@@ -1,8 +1,10 @@
 // These tests run the real main on a simulated machine, with the real Python module.
+import glue
 import server/scenarios {
   CommandResult, check_all_or_nothing, check_concurrent, read_file, run_command, start_command,
   write_file,
 }
+import ./legacy
 
 fn article(words: Str) -> Text {
   `{"blocks": [{"type": "paragraph", "content": [{"type": "text", "text": "` + words + `"}]}]}`
@@ -90,6 +92,14 @@ test "a page that can't be saved doesn't stop the next" with scenarios {
 test "a page that overwhelms the old module is still written" with scenarios {
   with_tool(() => {
     write_file("in/hours.json", article("[b:".repeat(5000)))
+    result = run_command("in out")
+    expect result.exit_code == 0 and result.stdout.contains("hours  failed      intact\n")
+  })
+}
+
+test "a page is still written if the old writer raises an exception" with scenarios {
+  with_tool(() => {
+    legacy.Helpmark.write.answer_next(:failed(glue.LibraryError { message: "no" }))
     result = run_command("in out")
     expect result.exit_code == 0 and result.stdout.contains("hours  failed      intact\n")
   })
