@@ -1,19 +1,7 @@
 # Notes
 ## Open questions
-- SPEC.md gives neither the markup nor the articles' format, and there is no real old module to
-  copy. Both are invented here. If a real parser turns up, the writer's spellings have to be checked
-  against it.
-- When a page is refused, should its file from an earlier run be removed? It is kept for now, since
-  old help seems better than none, and a message says that it's there.
-- Is 30 seconds the right time to give the old writer on a page? SPEC.md sets no limit. A 10 MB page
-  of prose fits, but near the limit the report depends on the machine's speed.
-- Should there be a limit on an article's size, or on the messages for one page? There's none below
-  the JSON reader's, so as not to refuse a real page. But two million tabs take 900 MB to report, and
-  running out of memory ends the run. And 40 KB of text inside 120 lists takes over 20 seconds.
-- Does any real article nest more than 126 deep? The markup could express it, but it's refused.
-  Lifting that limit would take a JSON reader of our own.
-- Should an article that's a link to somewhere outside ARTICLES be read? It's refused for now, so
-  that a planted link can't get another file published.
+- Should `--repair` save over a file in OUT that an article is a link to? That can happen when OUT is
+  inside ARTICLES. It doesn't for now, since that file is an original (rule 8).
 
 ## Rules that must always hold
 1. Every page that is written parses back, by the old parser, to the same text and structure.
@@ -21,7 +9,11 @@
 3. Anything that the markup can't express is reported with its location, and that page isn't written.
 4. A page that the markup can express is never refused.
 5. The report calls a page intact only if the old parser really gave that page back.
-6. One bad page never keeps the others from being written.
+6. One bad page never keeps the others from being written, or repaired.
+7. An ordinary run writes every article that `--repair` saved, and repairing it again changes nothing.
+8. A repair never adds, loses or reorders a character other than white space, never changes a link's
+   target, and never touches the originals.
+9. Every change is listed, and an article that an ordinary run would write isn't changed.
 
 ## Other rules
 - Only the files directly in ARTICLES whose names end in .json are read, in order of name.
@@ -30,7 +22,9 @@
 - An article can nest lists and spans 126 deep in all, and has to be smaller than 1 GiB. Those are
   the JSON reader's limits, and the only exceptions to rule 4. An article that's over one is
   reported as unreadable.
-- OUT is created if it's missing. A page's file is replaced whole, and no file is ever removed.
+- There's no other limit on an article's size, or on its messages. Running out of memory ends the run.
+- OUT is created if it's missing. A page's file is replaced whole, and no file is ever removed. So a
+  refused page keeps its earlier file, and a message says that it's there.
 - The width is 72 unless it's given, counts characters, and includes the indent. Headings, literal
   blocks, code spans, link targets and single words are never broken, so they may be wider.
 - The old writer's markup is judged but never saved. Its column says "failed" if the old module
@@ -41,3 +35,11 @@
 - If Python crashes while it reads the new markup, that page isn't written, and the run goes on with
   a new Python process. A crash also leaves a trace on standard error. But if the runtime's helper
   that starts Python is killed, the run ends with exit code 101.
+- `--repair` makes only the six repairs in README.md, and an ordinary run makes none. It follows the
+  rules above for reading and saving files.
+- In a repair, a character is a code point, and white space is what the old parser takes for it, such
+  as a no-break space. A text that a repair empties stays, and an empty text counts as an inline.
+- A heading of level 4 to 6 has its white space joined as a heading, before it's made bold.
+- Making a heading bold nests its content one deeper, and repairs can make a file larger. An article
+  that would then be over one of the JSON reader's limits isn't saved, and is reported as unreadable.
+- An article whose file can't be saved counts as not saved, and its repairs aren't listed.
