@@ -138,7 +138,7 @@ fn Search.in_characters(edit self, text: Str, path: Str) {
 }
 
 // The old parser expands tabs and splits lines, as Python does, before it reads any markup.
-fn lost_character(c: Char) -> Reason? {
+pub fn lost_character(c: Char) -> Reason? {
   match Int(c) {
     0x09 => :tab
     0x0a..=0x0d | 0x1c..=0x1e | 0x85 | 0x2028 | 0x2029 => :line_ending

@@ -97,7 +97,7 @@ spec fn is_blank(line: Str) -> Bool {
   every c in line.chars { is_space(c) }
 }
 
-fn has_closing_fence(literal: Str) -> Bool {
+pub fn has_closing_fence(literal: Str) -> Bool {
   literal.split('\n').any(line => unicode.trim_where(line, is_space) == "}}}")
 }
 
