@@ -4,7 +4,7 @@ import ./page { Block, Inline, Page }
 import ./spellable
 import ./spelling
 
-const deepest_heading = 3
+pub const deepest_heading = 3
 
 pub table Reason | message: Str {
   tab            | "a tab would turn into spaces"
@@ -34,6 +34,20 @@ pub fn find(page: Page) -> List<Obstacle> {
 
   var search = Search {}
   search.in_blocks(page.blocks, "blocks")
+  search.found
+}
+
+// Searches just one block, whose path is `here`.
+pub fn in_block(block: Block, previous: read Block?, here: Str) -> List<Obstacle> {
+  var search = Search {}
+  search.in_block(block, previous, here)
+  search.found
+}
+
+// Searches just the content of the paragraph or heading whose path is `parent`.
+pub fn in_content(content: [Inline], parent: Str) -> List<Obstacle> {
+  var search = Search {}
+  search.in_content(content, parent, in_link: false)
   search.found
 }
 

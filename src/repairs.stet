@@ -1,0 +1,117 @@
+// Makes the six repairs throughout a page, and finds the obstacles that are left. Both happen in
+// one walk over the original, so that every location is a path into that.
+import ./obstacles { Obstacle }
+import ./page { Block, Heading, Inline, ItemList, Link, Page, Span, Verbatim }
+import ./spacing
+
+pub table Repair | message: Str {
+  line_endings   | "line endings changed to LF"
+  tabs           | "tabs expanded"
+  blank_lines    | "outer blank lines removed"
+  white_space    | "white space joined"
+  deep_heading   | "heading made bold"
+  empty_list     | "empty list removed"
+}
+
+pub data Change { location: Text, repair: Repair }
+
+// The changes and the remaining obstacles are each in reading order.
+pub data Repaired { page: Page, changes: List<Change>, remaining: List<Obstacle> }
+
+pub fn apply(original: Page) -> Repaired {
+  var walk = Walk {}
+  blocks = walk.blocks(original.blocks, "blocks")
+  Repaired { page: Page { blocks }, changes: walk.changes, remaining: walk.remaining }
+}
+
+type Walk { changes: List<Change> = [], remaining: List<Obstacle> = [] }
+
+fn Walk.blocks(edit self, blocks: [Block], path: Str) -> List<Block> {
+  var kept = List<Block>()
+  for at, block in blocks {
+    here = "{path}[{at}]"
+    if block is :list(list) and list.items.is_empty() {
+      @changes.push(Change { location: here, repair: :empty_list })
+    } else {
+      repaired = @block(block, kept.last(), here)
+      kept.push(repaired)
+    }
+  }
+
+  kept
+}
+
+// `previous` is the block that this one will follow in the repaired page.
+fn Walk.block(edit self, block: Block, previous: read Block?, here: Str) -> Block {
+  match block {
+    :heading(heading) if heading.level > obstacles.deepest_heading => {
+      @changes.push(Change { location: here, repair: :deep_heading })
+      :paragraph(Span { content: [:bold(Span { content: @prose(heading.content, here) })] })
+    }
+    :heading(heading) => :heading(Heading { ..heading, content: @prose(heading.content, here) })
+    :paragraph(span) => :paragraph(Span { content: @prose(span.content, here) })
+    :list(list) => :list(ItemList { ordered: list.ordered, items: @items(list.items, here) })
+    :literal(literal) => {
+      repaired = Block.literal(Verbatim { text: @literal(literal.text, here) })
+      @remaining.append(obstacles.in_block(repaired, previous, here))
+      repaired
+    }
+  }
+}
+
+fn Walk.items(edit self, items: [List<Block>], parent: Str) -> List<List<Block>> {
+  var repaired = List<List<Block>>()
+  for at, item in items { repaired.push(@blocks(item, "{parent}.items[{at}]")) }
+
+  repaired
+}
+
+fn Walk.literal(edit self, text: Str, here: Str) -> Text {
+  with_lf = @noted(:line_endings, text, spacing.with_lf_endings(text), here)
+  expanded = @noted(:tabs, with_lf, spacing.with_tabs_expanded(with_lf), here)
+  @noted(:blank_lines, expanded, spacing.without_outer_blank_lines(expanded), here)
+}
+
+// Repairs the whole content of a paragraph or a heading.
+fn Walk.prose(edit self, content: [Inline], here: Str) -> List<Inline> {
+  repaired = @content(content, here, is_outermost: true)
+  @remaining.append(obstacles.in_content(repaired, here))
+  repaired
+}
+
+fn Walk.content(
+  edit self,
+  content: [Inline],
+  parent: Str,
+  is_outermost: Bool = false,
+) -> List<Inline> {
+  var repaired = List<Inline>()
+  for at, inline in content {
+    is_first = is_outermost and at == 0
+    is_last = is_outermost and at == content.size - 1
+    repaired.push(@inline(inline, "{parent}.content[{at}]", is_first, is_last))
+  }
+
+  repaired
+}
+
+fn Walk.inline(edit self, inline: Inline, here: Str, is_first: Bool, is_last: Bool) -> Inline {
+  match inline {
+    :text(plain) => :text(@joined(plain.text, here, is_first, is_last))
+    :code(code) => :code(@joined(code.text, here, is_first: false, is_last: false))
+    :bold(span) => :bold(Span { content: @content(span.content, here) })
+    :italic(span) => :italic(Span { content: @content(span.content, here) })
+    :link(link) => :link(Link { target: link.target, content: @content(link.content, here) })
+    :line_break => :line_break
+  }
+}
+
+fn Walk.joined(edit self, text: Str, here: Str, is_first: Bool, is_last: Bool) -> Verbatim {
+  Verbatim { text: @noted(:white_space, text, spacing.joined(text, is_first, is_last), here) }
+}
+
+// Returns `after`, and lists the repair if it changed the text field of the node at `here`.
+fn Walk.noted(edit self, repair: Repair, before: Str, take after: Text, here: Str) -> Text {
+  if after != before { @changes.push(Change { location: "{here}.text", repair }) }
+  after
+}
