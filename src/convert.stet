@@ -71,11 +71,15 @@ fn read_article(article: Path) -> Page {
     any io.read(from, _) returned bytes { from == article and was_decoded(bytes, result) }
   }
 
-  // The JSON reader would refuse a larger file anyway, and it might not fit in memory.
-  source = io.read(article, max_bytes: json.max_size) catch e {
-    fail Problem.unreadable(e.unquoted())
-  }
+  decode(read_source(article))
+}
 
+pub fn read_source(article: Path) -> List<u8> {
+  // The JSON reader would refuse a larger file anyway, and it might not fit in memory.
+  io.read(article, max_bytes: json.max_size) catch e { fail Problem.unreadable(e.unquoted()) }
+}
+
+pub fn decode(source: [u8]) -> Page {
   Page.from_json(source) catch e { fail Problem.unreadable("{e}") }
 }
 

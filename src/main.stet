@@ -1,17 +1,19 @@
-// helpwriter ARTICLES OUT [--width N]
+// helpwriter ARTICLES OUT [--width N] [--repair]
 //
 // Writes each ARTICLES/NAME.json as OUT/NAME.help, and prints which pages the old writer and the
-// new one get through the old parser intact.
+// new one get through the old parser intact. With --repair, it saves each as OUT/NAME.json
+// instead, repaired, and prints the repairs.
 must only panic explicitly
 
 import cli
 import io
 import printf
-import ./convert
-import ./report { Row }
+import ./convert { Problem }
+import ./repair_file
+import ./report { RepairRow, Row }
 
-// The one function that checks a page is the only way to save a file.
-claim never uses files except [files.read, io.make_folders, convert.publish]
+// The two functions that check a page are the only ways to save a file.
+claim never uses files except [files.read, io.make_folders, convert.publish, repair_file.repair]
 
 type Width = Int where it >= 1, "must be at least 1"
 
@@ -20,6 +22,7 @@ data Options {
   articles: cli.File,  // the folder of NAME.json files
   out: cli.File,       // the folder for NAME.help files
   width: Width = 72,   // wrap paragraphs at N characters
+  repair: Bool,        // save repaired NAME.json files in OUT, and no markup
 }
 
 Options is cli.Cli {
@@ -29,6 +32,10 @@ Options is cli.Cli {
 fn complain(file_name: Str, messages: [Text]) {
   lines = messages.map(message => printf.replace_control_chars("{file_name}: {message}"))
   io.print_error(lines.join("\n"))
+}
+
+fn mention_earlier(file_name: Str, output: Str, earlier_files: Set<Text>) {
+  if earlier_files.has(output) { complain(file_name, ["an earlier {output} is still there"]) }
 }
 
 spec fn article_names(names: [Text]) -> List<List<u8>> {
@@ -86,9 +93,7 @@ fn convert_folder(articles: Path, out: Path, width: Width) -> List<Row> {
     conversion = convert.convert(article_path(articles, page), output_path(out, page), width)
     if conversion.problem is some(problem) {
       complain(file_name, report.messages(problem))
-      if problem is not :unsaved(_) and earlier_files.has(output_name(page)) {
-        complain(file_name, ["an earlier {output_name(page)} is still there"])
-      }
+      if problem is not :unsaved(_) { mention_earlier(file_name, output_name(page), earlier_files) }
     }
 
     rows.push(Row { page, conversion })
@@ -97,15 +102,57 @@ fn convert_folder(articles: Path, out: Path, width: Width) -> List<Row> {
   rows
 }
 
+type SameFolder {}
+
+SameFolder is Shown {
+  fn text(self) -> LogLine { "ARTICLES and OUT are the same folder" }
+}
+
+// Fails only if one of the two folders can't be used, or they're the same.
+fn repair_folder(articles: Path, out: Path) -> List<RepairRow> {
+  file_names = io.list_names(articles).filter(name => name.ends_with(".json"))
+
+  // A name can lead back to ARTICLES through a folder that was missing, so compare them afterward.
+  io.make_folders(out)
+  if io.is_same_file(articles, out) { fail SameFolder {} }
+  earlier_files = Set.of(io.list_names(out))
+
+  var rows = List<RepairRow>()
+  for file_name in file_names {
+    outcome = repair_file.repair("{articles}/{file_name}", "{out}/{file_name}")
+    if outcome is :not_saved(problems) {
+      for problem in problems { complain(file_name, report.messages(problem)) }
+      if problems is not [:unsaved(_)] { mention_earlier(file_name, file_name, earlier_files) }
+    }
+
+    rows.push(RepairRow { file_name, outcome })
+  }
+
+  rows
+}
+
+fn print_report(text: Str, is_all_saved: Bool) -> u8 {
+  io.write_stdout(text) catch e {
+    return io.report(3, "helpwriter: the report is incomplete: {e}")
+  }
+
+  if is_all_saved { 0 } else { 1 }
+}
+
 fn main() -> u8 {
   // A good command line is always carried out, with its own folders and width.
   claim after cli.read<Options>(_) returned options {
-    convert_folder(options.articles.path(), options.out.path(), options.width) called
+    if options.repair {
+      repair_folder(options.articles.path(), options.out.path()) called
+    } else {
+      convert_folder(options.articles.path(), options.out.path(), options.width) called
+    }
   }
 
-  // The report is about the pages that were converted.
+  // The report is about the pages that were converted, or repaired.
   claim before io.write_stdout(printed) {
     any convert_folder(_, _, _) returned rows { printed == report.comparison(rows).bytes }
+      or any repair_folder(_, _) returned rows { printed == report.repair_list(rows).bytes }
   }
 
   // Once it's printed, the exit code is 0 if every page was written, and 1 if not.
@@ -120,13 +167,17 @@ fn main() -> u8 {
   claim if convert_folder failed _ { result == 2 }
 
   options = cli.read<Options>("helpwriter") catch e { return cli.report(e) }
+  if options.repair {
+    rows = repair_folder(options.articles.path(), options.out.path()) catch e {
+      return io.report(2, "helpwriter: {e}")
+    }
+
+    return print_report(report.repair_list(rows), rows.all(row => row.outcome is :saved(_)))
+  }
+
   rows = convert_folder(options.articles.path(), options.out.path(), options.width) catch e {
     return io.report(2, "helpwriter: {e}")
   }
 
-  io.write_stdout(report.comparison(rows)) catch e {
-    return io.report(3, "helpwriter: the report is incomplete: {e}")
-  }
-
-  if rows.all(row => row.conversion.problem is none) { 0 } else { 1 }
+  print_report(report.comparison(rows), rows.all(row => row.conversion.problem is none))
 }

@@ -1,7 +1,9 @@
 // Words the results of a run for the person who started it.
+import printf
 import unicode
 import ./convert { Conversion, Problem }
 import ./legacy { Outcome }
+import ./repair_file
 
 pub data Row { page: Text, conversion: Conversion }
 
@@ -60,6 +62,27 @@ fn describe(outcome: Outcome) -> Text {
     :too_slow => "too slow"
     :failed(_) => "failed"
   }
+}
+
+pub data RepairRow { file_name: Text, outcome: repair_file.Outcome }
+
+// A line for each repair in the articles that were saved, and then the totals.
+pub fn repair_list(rows: [RepairRow]) -> Text {
+  rows.map(repair_lines).join("") + repair_totals(rows)
+}
+
+fn repair_lines(row: RepairRow) -> Text {
+  :saved(changes) = row.outcome else return ""
+  name = printf.replace_control_chars(row.file_name)
+  changes.map(change => "{name}: {change.location}: {change.repair.message}\n").join("")
+}
+
+fn repair_totals(rows: [RepairRow]) -> Text {
+  unchanged = rows.count(row => row.outcome is :saved([])).with_commas()
+  repaired = rows.count(row => row.outcome is :saved([_, ..])).with_commas()
+  not_saved = rows.count(row => row.outcome is :not_saved(_)).with_commas()
+  "Of {rows.size.with_noun("article", "articles")}: "
+    + "{unchanged} unchanged, {repaired} repaired, {not_saved} not saved.\n"
 }
 
 // One message for each thing that kept a page from being written.

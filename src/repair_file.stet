@@ -1,0 +1,40 @@
+// Turns one article's file into a repaired copy of it.
+import io
+import json
+import ./convert { Problem }
+import ./page { Page }
+import ./repairs { Change }
+
+// An article that was saved with no changes is a copy of the original's bytes.
+pub type Outcome = saved(List<Change>) | not_saved(List<Problem>)
+
+pub fn repair(article: Path, output: Path) -> Outcome {
+  source = convert.read_source(article) catch problem { return :not_saved([problem]) }
+  original = convert.decode(source) catch problem { return :not_saved([problem]) }
+  repaired = repairs.apply(original)
+  if not repaired.remaining.is_empty() { return :not_saved([:inexpressible(repaired.remaining)]) }
+
+  contents = if repaired.changes.is_empty() {
+    source
+  } else {
+    encode(repaired.page) catch problem { return :not_saved([problem]) }
+  }
+
+  io.save(output, contents) catch e { return :not_saved([:unsaved(e.unquoted())]) }
+  :saved(repaired.changes)
+}
+
+// Fails if an ordinary run couldn't read the result, since repairs can make a page deeper or
+// larger.
+fn encode(page: Page) -> List<u8> {
+  compact = json.encode_deep(page) catch e { fail Problem.unreadable("{e}") }
+
+  // People will look it over, but no article is refused just for its indentation.
+  indented = json.pretty(compact) + "\n"
+  contents = (if indented.size <= json.max_size { indented } else { compact }).into_bytes()
+  if convert.decode(contents) != page {
+    fail Problem.unsaved("its JSON changed it, which is a bug")
+  }
+
+  contents
+}
