@@ -111,8 +111,6 @@ SameFolder is Shown {
 // Fails only if one of the two folders can't be used, or they're the same.
 fn repair_folder(articles: Path, out: Path) -> List<RepairRow> {
   file_names = io.list_names(articles).filter(name => name.ends_with(".json"))
-
-  // A name can lead back to ARTICLES through a folder that was missing, so compare them afterward.
   io.make_folders(out)
   if io.is_same_file(articles, out) { fail SameFolder {} }
   earlier_files = Set.of(io.list_names(out))

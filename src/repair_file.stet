@@ -2,6 +2,7 @@
 import io
 import json
 import ./convert { Problem }
+import ./nesting
 import ./page { Page }
 import ./repairs { Change }
 
@@ -12,22 +13,26 @@ pub fn repair(article: Path, output: Path) -> Outcome {
   source = convert.read_source(article) catch problem { return :not_saved([problem]) }
   original = convert.decode(source) catch problem { return :not_saved([problem]) }
   repaired = repairs.apply(original)
-  if not repaired.remaining.is_empty() { return :not_saved([:inexpressible(repaired.remaining)]) }
 
+  var problems = List<Problem>()
+  if not repaired.remaining.is_empty() { problems.push(:inexpressible(repaired.remaining)) }
   contents = if repaired.changes.is_empty() {
     source
   } else {
-    encode(repaired.page) catch problem { return :not_saved([problem]) }
+    encode(repaired.page, original) catch problem { return :not_saved(problems + [problem]) }
   }
 
+  if not problems.is_empty() { return :not_saved(problems) }
   io.save(output, contents) catch e { return :not_saved([:unsaved(e.unquoted())]) }
   :saved(repaired.changes)
 }
 
 // Fails if an ordinary run couldn't read the result, since repairs can make a page deeper or
 // larger.
-fn encode(page: Page) -> List<u8> {
-  compact = json.encode_deep(page) catch e { fail Problem.unreadable("{e}") }
+fn encode(page: Page, original: Page) -> List<u8> {
+  compact = json.encode_deep(page) catch TooDeep(_) {
+    fail Problem.unreadable("\"{nesting.deepest_once_repaired(original)}\": is nested too deeply")
+  }
 
   // People will look it over, but no article is refused just for its indentation.
   indented = json.pretty(compact) + "\n"

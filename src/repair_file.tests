@@ -1,0 +1,33 @@
+import system { FakeDisk }
+import ./build { bold, bullets, code, heading, page_of, paragraph, text }
+import ./page { Block, Inline }
+
+with Fs, Disk, FileInfo, FileControl = FakeDisk.new()
+
+fn repair_blocks(blocks: [Block]) -> Outcome {
+  io.save("in", json.encode_deep(page_of(blocks)))
+  repair("in", "out")
+}
+
+fn in_spans(depth: Int, innermost: Inline) -> List<Inline> {
+  var content: List<Inline> = [innermost]
+  for _ in 0..depth { content = [bold(content)] }
+  content
+}
+
+test "a heading is made bold only if an ordinary run could then read it" {
+  innermost = each(text("a"), bold([]), Inline.line_break)
+  expect repair_blocks([heading(4, in_spans(126, innermost))]) is :not_saved([:unreadable(_)])
+  expect not io.exists("out")
+  expect repair_blocks([heading(4, in_spans(125, innermost))]) is :saved([_])
+  expect convert.convert("out", "help", 72).problem is none
+}
+
+test "a repair that nests too deeply is reported in the original, along with any obstacles" {
+  outcome =
+    repair_blocks([bullets([]), heading(4, in_spans(126, text("a"))), paragraph([code("`}")])])
+  :not_saved([:inexpressible([obstacle]), :unreadable(reason)]) =
+    outcome else panic("expected both")
+  expect obstacle.location == "blocks[2].content[0].text"
+  expect reason == "\"blocks[1]{".content[0]".repeat(127)}\": is nested too deeply"
+}
