@@ -6,6 +6,7 @@
 must only panic explicitly
 
 import cli
+import file_details
 import io
 import printf
 import ./convert { Problem }
@@ -108,16 +109,41 @@ SameFolder is Shown {
   fn text(self) -> LogLine { "ARTICLES and OUT are the same folder" }
 }
 
+// Returns the names of the files in OUT that are originals, because an article is a link to them.
+// That can happen when OUT is inside ARTICLES.
+fn originals_in(out: Path, articles: Path, file_names: [Text]) -> Set<Text> {
+  var originals = Set<Text>()
+  for file_name in file_names {
+    // A link that can't be followed can't be read either, and is reported then.
+    target = file_details.resolve_inside_text(articles, file_name, :follow) catch _ { continue }
+    (folder, last) = target.cut_last('/')
+    name = last else continue
+
+    // If there's no telling, it's safer to leave the file alone.
+    is_elsewhere =
+      articles.inside(folder) is some(path) and not (io.is_same_file(path, out) catch _ { true })
+    if not is_elsewhere { originals.add(name) }
+  }
+
+  originals
+}
+
 // Fails only if one of the two folders can't be used, or they're the same.
 fn repair_folder(articles: Path, out: Path) -> List<RepairRow> {
   file_names = io.list_names(articles).filter(name => name.ends_with(".json"))
   io.make_folders(out)
   if io.is_same_file(articles, out) { fail SameFolder {} }
   earlier_files = Set.of(io.list_names(out))
+  originals = originals_in(out, articles, file_names)
 
   var rows = List<RepairRow>()
   for file_name in file_names {
-    outcome = repair_file.repair("{articles}/{file_name}", "{out}/{file_name}")
+    outcome: repair_file.Outcome = if originals.has(file_name) {
+      :not_saved([:unsaved("an article is a link to that file in OUT")])
+    } else {
+      repair_file.repair("{articles}/{file_name}", "{out}/{file_name}")
+    }
+
     if outcome is :not_saved(problems) {
       for problem in problems { complain(file_name, report.messages(problem)) }
       if problems is not [:unsaved(_)] { mention_earlier(file_name, file_name, earlier_files) }
