@@ -57,9 +57,12 @@ def has_fence(node):
 
 
 def complaints(nodes, path, in_link=False):
-    """Yields the start of each message that's due, by the list in README.md."""
+    """Yields the start of each message that's due, by the list in README.md.
+
+    A node that a repair may have moved has its path in the original as its "origin".
+    """
     for at, node in enumerate(nodes):
-        here, kind = f"{path}[{at}]", node["type"]
+        here, kind = node.get("origin", f"{path}[{at}]"), node["type"]
         text, target = node.get("text", ""), node.get("target", "")
         if node.get("level", 1) > 3:
             yield f"{here}.level: headings"
