@@ -49,3 +49,36 @@ assert "too slow" not in run.stdout
 assert set(os.listdir("out")) == {f"{name}.help" for name in pages if name != "too-deep"}
 for name in ["long", "markers"]:
     assert max(map(len, Path(f"out/{name}.help").read_text().splitlines())) <= 72
+
+
+def deep_heading(text):
+    return paragraph(text) | {"type": "heading", "level": 4}
+
+
+def in_lists(depth, block):
+    for _ in range(depth):
+        block = {"type": "list", "items": [[block]]}
+    return [block]
+
+
+empty_list = {"type": "list", "items": []}
+messy = {
+    "deepest": in_lists(DEEPEST - 1, deep_heading("a")),
+    "gaps": [paragraph("a" + " " * 1_000_000 + "\n" * 1_000_000 + "b")],
+    "lists": [empty_list, deep_heading("a\tb")] * 20_000,
+    "sample": [{"type": "literal", "text": "\r\n" * 200_000 + "\t}}}\r\n" * 200_000}],
+    "too-deep": [empty_list, *in_lists(DEEPEST, deep_heading("a"))],
+}
+os.mkdir("messy")
+for name, blocks in messy.items():
+    Path(f"messy/{name}.json").write_text(json.dumps({"blocks": blocks}))
+
+command = [os.environ["PROGRAM"], "messy", "fixed", "--repair"]
+run = subprocess.run(command, capture_output=True, text=True, timeout=30)
+assert run.returncode == 1, run.stderr
+too_deep = "blocks[1]" + ".items[0][0]" * DEEPEST + ".content[0]"
+assert run.stderr == f"too-deep.json: can't be read: \"{too_deep}\": is nested too deeply\n"
+*repairs, totals = run.stdout.splitlines()
+assert len(repairs) == 1 + 1 + 60_000 + 3
+assert totals == "Of 5 articles: 0 unchanged, 4 repaired, 1 not saved."
+assert subprocess.run([os.environ["PROGRAM"], "fixed", "help"], capture_output=True).returncode == 0
