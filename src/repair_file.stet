@@ -29,14 +29,16 @@ pub fn repair(article: Path, output: Path) -> Outcome {
 
 // Fails if an ordinary run couldn't read the result, since repairs can make a page deeper or
 // larger.
-fn encode(page: Page, original: Page) -> List<u8> {
+fn encode(page: Page, original: Page, max_size: Int = json.max_size) -> List<u8> {
   compact = json.encode_deep(page) catch TooDeep(_) {
     fail Problem.unreadable("\"{nesting.deepest_once_repaired(original)}\": is nested too deeply")
   }
 
+  if compact.size > max_size { fail Problem.unreadable("it's too large once repaired") }
+
   // People will look it over, but no article is refused just for its indentation.
   indented = json.pretty(compact) + "\n"
-  contents = (if indented.size <= json.max_size { indented } else { compact }).into_bytes()
+  contents = (if indented.size <= max_size { indented } else { compact }).into_bytes()
   if convert.decode(contents) != page {
     fail Problem.unsaved("its JSON changed it, which is a bug")
   }

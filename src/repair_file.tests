@@ -31,3 +31,13 @@ test "a repair that nests too deeply is reported in the original, along with any
   expect obstacle.location == "blocks[2].content[0].text"
   expect reason == "\"blocks[1]{".content[0]".repeat(127)}\": is nested too deeply"
 }
+
+test "a page is indented if that fits, and refused only if it's too large without" {
+  page = page_of([paragraph([text("a")])])
+  compact = json.encode_deep(page)
+  indented = encode(page, page)
+  expect indented.starts_with("\{\n  \"blocks\": [\n")
+  expect encode(page, page, indented.size) == indented
+  expect encode(page, page, each(indented.size - 1, compact.size)) == compact.bytes
+  expect encode(page, page, compact.size - 1) fails :unreadable("it's too large once repaired")
+}
