@@ -3,6 +3,7 @@
 import ./obstacles { Obstacle }
 import ./page { Block, Heading, Inline, ItemList, Link, Page, Span, Verbatim }
 import ./spacing
+import ./substance
 
 pub table Repair | message: Str {
   line_endings   | "line endings changed to LF"
@@ -19,6 +20,9 @@ pub data Change { location: Text, repair: Repair }
 pub data Repaired { page: Page, changes: List<Change>, remaining: List<Obstacle> }
 
 pub fn apply(original: Page) -> Repaired {
+  // Only white space is ever added or lost, and nothing is reordered. Every link keeps its target.
+  claim substance.of_blocks(result.page.blocks) == substance.of_blocks(original.blocks)
+
   var walk = Walk {}
   blocks = walk.blocks(original.blocks, "blocks")
   Repaired { page: Page { blocks }, changes: walk.changes, remaining: walk.remaining }
@@ -27,6 +31,8 @@ pub fn apply(original: Page) -> Repaired {
 type Walk { changes: List<Change> = [], remaining: List<Obstacle> = [] }
 
 fn Walk.blocks(edit self, blocks: [Block], path: Str) -> List<Block> {
+  claim substance.of_blocks(result) == substance.of_blocks(blocks)
+
   var kept = List<Block>()
   for at, block in blocks {
     here = "{path}[{at}]"
@@ -43,6 +49,8 @@ fn Walk.blocks(edit self, blocks: [Block], path: Str) -> List<Block> {
 
 // `previous` is the block that this one will follow in the repaired page.
 fn Walk.block(edit self, block: Block, previous: read Block?, here: Str) -> Block {
+  claim substance.of_block(result) == substance.of_block(block)
+
   match block {
     :heading(heading) if heading.level > obstacles.deepest_heading => {
       @changes.push(Change { location: here, repair: :deep_heading })
@@ -60,6 +68,8 @@ fn Walk.block(edit self, block: Block, previous: read Block?, here: Str) -> Bloc
 }
 
 fn Walk.items(edit self, items: [List<Block>], parent: Str) -> List<List<Block>> {
+  claim substance.of_items(result) == substance.of_items(items)
+
   var repaired = List<List<Block>>()
   for at, item in items { repaired.push(@blocks(item, "{parent}.items[{at}]")) }
 
@@ -85,6 +95,8 @@ fn Walk.content(
   parent: Str,
   is_outermost: Bool = false,
 ) -> List<Inline> {
+  claim substance.of_content(result) == substance.of_content(content)
+
   var repaired = List<Inline>()
   for at, inline in content {
     is_first = is_outermost and at == 0
@@ -96,6 +108,8 @@ fn Walk.content(
 }
 
 fn Walk.inline(edit self, inline: Inline, here: Str, is_first: Bool, is_last: Bool) -> Inline {
+  claim substance.of_inline(result) == substance.of_inline(inline)
+
   match inline {
     :text(plain) => :text(@joined(plain.text, here, is_first, is_last))
     :code(code) => :code(@joined(code.text, here, is_first: false, is_last: false))

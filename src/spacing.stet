@@ -1,12 +1,18 @@
 // Repairs the white space in one text, code span or literal block.
 import ./obstacles { lost_character }
 import ./spelling { is_space }
+import ./substance { visible }
 
 const tab_stop = 8
 
 pub fn with_lf_endings(literal: Str) -> Text {
+  claim visible(result) == visible(literal)
+
+  proof utf8_chars_replaced(literal, "\r\n", "\n", substance.is_visible)
   var changed = ""
   for c in literal.replace("\r\n", "\n").chars {
+    invariant visible(changed) + visible(_rest) == visible(literal)
+
     changed.push_char(if lost_character(c) is some(:line_ending) { '\n' } else { c })
   }
 
@@ -14,8 +20,13 @@ pub fn with_lf_endings(literal: Str) -> Text {
 }
 
 pub fn with_tabs_expanded(literal: Str) -> Text {
+  claim visible(result) == visible(literal)
+
   var expanded = "", past_stop = 0
   for c in literal.chars {
+    invariant visible(expanded) + visible(_rest) == visible(literal)
+
+    proof spaces_are_invisible(tab_stop - past_stop)
     if c == '\t' { expanded.add(" ".repeat(tab_stop - past_stop)) } else { expanded.push_char(c) }
     past_stop = if c is '\t' | '\n' { 0 } else { (past_stop + 1) % tab_stop }
   }
@@ -25,22 +36,55 @@ pub fn with_tabs_expanded(literal: Str) -> Text {
 
 // Only a block with a `}}}` line has to lose them, since it's written by indenting.
 pub fn without_outer_blank_lines(literal: Str) -> Text {
+  claim visible(result) == visible(literal)
+
   if not spelling.has_closing_fence(literal) { return literal }
 
   lines = literal.split('\n').list()
   var start: Size = 0, end = lines.size
-  while start < end and lines[start].chars.all(is_space) { start += 1 }
-  while start < end and lines[end - 1].chars.all(is_space) { end -= 1 }
+  while start < end and is_blank(lines[start]) {
+    invariant visible_lines(lines[start..end]) == visible_lines(lines)
+
+    start += 1
+  }
+
+  while start < end and is_blank(lines[end - 1]) {
+    invariant visible_lines(lines[start..end]) == visible_lines(lines)
+
+    end -= 1
+  }
+
+  proof {
+    joining_keeps_visible(lines)
+    joining_keeps_visible(lines[start..end])
+  }
+
   lines[start..end].join("\n")
+}
+
+fn is_blank(line: Str) -> Bool {
+  claim if result { visible(line) == [] }
+  claim result == every c in line.chars { is_space(c) }
+
+  line.char_list().all(is_space)
 }
 
 // Turns each run of spaces, tabs and line endings into one space, unless it's only spaces. Such a
 // run is removed instead where it's at an end of the whole paragraph or heading.
 pub fn joined(text: Str, starts_block: Bool = false, ends_block: Bool = false) -> Text {
+  claim visible(result) == visible(text)
+
   chars = text.char_list()
   runs = chars.chunks_by(c => c == ' ' or is_lost(c))
   var kept = List<Char>()
   for at, run in runs {
+    invariant visible_chars(kept) == visible_chars(runs[..at].flat_map(each => each))
+
+    prove if run.any(is_lost) {
+      every c in run { is_space(c) }
+    }
+
+    prove if run.any(is_lost) { visible_chars(run) == [] }
     is_outer = (starts_block and at == 0) or (ends_block and at == runs.size - 1)
     if not run.any(is_lost) { kept.extend(run) } else if not is_outer { kept.push(' ') }
   }
@@ -49,3 +93,31 @@ pub fn joined(text: Str, starts_block: Bool = false, ends_block: Bool = false) -
 }
 
 fn is_lost(c: Char) -> Bool { lost_character(c) is not none }
+
+spec fn visible_chars(chars: [Char]) -> List<Int> {
+  chars.map(c => Int(u32(c))).filter(substance.is_visible)
+}
+
+spec fn visible_lines(lines: [[u8]]) -> List<Int> { lines.flat_map(line => visible(line)) }
+
+proof fn joining_keeps_visible(lines: [[u8]]) {
+  require every line in lines { is_utf8(line) }
+  claim is_utf8(lines.join("\n")) and visible(lines.join("\n")) == visible_lines(lines)
+
+  if lines.size > 1 {
+    before = lines[..lines.size - 1]
+    joining_keeps_visible(before)
+    utf8_chars_join(before.join("\n"), "\n")
+    utf8_chars_join(before.join("\n") + "\n", lines[lines.size - 1])
+  }
+}
+
+proof fn spaces_are_invisible(count: Int) {
+  require count >= 0
+  claim visible(" ".bytes.repeat(count)) == []
+
+  if count > 0 {
+    spaces_are_invisible(count - 1)
+    utf8_chars_join(" ", " ".bytes.repeat(count - 1))
+  }
+}
