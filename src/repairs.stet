@@ -1,5 +1,6 @@
 // Makes the six repairs throughout a page, and finds the obstacles that are left. Both happen in
 // one walk over the original, so that every location is a path into that.
+import ./faults
 import ./obstacles { Obstacle }
 import ./page { Block, Heading, Inline, ItemList, Link, Page, Span, Verbatim }
 import ./spacing
@@ -20,6 +21,10 @@ pub data Change { location: Text, repair: Repair }
 pub data Repaired { page: Page, changes: List<Change>, remaining: List<Obstacle> }
 
 pub fn apply(original: Page) -> Repaired {
+  // A page is changed only if a change is listed, and never if an ordinary run would write it.
+  claim if result.changes.is_empty() { result.page == original }
+  claim if faults.in_page(original).is_empty() { result.changes.is_empty() }
+
   // Only white space is ever added or lost, and nothing is reordered. Every link keeps its target.
   claim substance.of_blocks(result.page.blocks) == substance.of_blocks(original.blocks)
 
@@ -30,11 +35,29 @@ pub fn apply(original: Page) -> Repaired {
 
 type Walk { changes: List<Change> = [], remaining: List<Obstacle> = [] }
 
+// The walk listed a change if it made one, and it made none if the original had no faults.
+spec fn Walk.accounts_for(self, earlier: Walk, is_same: Bool, is_faultless: Bool) -> Bool {
+  @changes.size >= earlier.changes.size
+    and (is_same or @changes.size > earlier.changes.size)
+    and (not is_faultless or @changes.size == earlier.changes.size)
+}
+
 fn Walk.blocks(edit self, blocks: [Block], path: Str) -> List<Block> {
+  claim @accounts_for(
+    old self,
+    result == blocks,
+    faults.in_blocks(blocks, blocks.size, path).is_empty(),
+  )
   claim substance.of_blocks(result) == substance.of_blocks(blocks)
 
   var kept = List<Block>()
   for at, block in blocks {
+    invariant @accounts_for(
+      old self,
+      kept == blocks[..at],
+      faults.in_blocks(blocks, at, path).is_empty(),
+    )
+
     here = "{path}[{at}]"
     if block is :list(list) and list.items.is_empty() {
       @changes.push(Change { location: here, repair: :empty_list })
@@ -49,6 +72,7 @@ fn Walk.blocks(edit self, blocks: [Block], path: Str) -> List<Block> {
 
 // `previous` is the block that this one will follow in the repaired page.
 fn Walk.block(edit self, block: Block, previous: read Block?, here: Str) -> Block {
+  claim @accounts_for(old self, result == block, faults.in_block(block, previous, here).is_empty())
   claim substance.of_block(result) == substance.of_block(block)
 
   match block {
@@ -60,6 +84,13 @@ fn Walk.block(edit self, block: Block, previous: read Block?, here: Str) -> Bloc
     :paragraph(span) => :paragraph(Span { content: @prose(span.content, here) })
     :list(list) => :list(ItemList { ordered: list.ordered, items: @items(list.items, here) })
     :literal(literal) => {
+      proof {
+        lines = literal.text.bytes.parts('\n')
+        if faults.in_lines(lines, here.bytes + ".text").is_empty() {
+          spacing.faultless_lines_are_clean(lines, here.bytes + ".text")
+        }
+      }
+
       repaired = Block.literal(Verbatim { text: @literal(literal.text, here) })
       @remaining.append(obstacles.in_block(repaired, previous, here))
       repaired
@@ -68,10 +99,23 @@ fn Walk.block(edit self, block: Block, previous: read Block?, here: Str) -> Bloc
 }
 
 fn Walk.items(edit self, items: [List<Block>], parent: Str) -> List<List<Block>> {
+  claim @accounts_for(
+    old self,
+    result == items,
+    faults.in_items(items, items.size, parent).is_empty(),
+  )
   claim substance.of_items(result) == substance.of_items(items)
 
   var repaired = List<List<Block>>()
-  for at, item in items { repaired.push(@blocks(item, "{parent}.items[{at}]")) }
+  for at, item in items {
+    invariant @accounts_for(
+      old self,
+      repaired == items[..at],
+      faults.in_items(items, at, parent).is_empty(),
+    )
+
+    repaired.push(@blocks(item, "{parent}.items[{at}]"))
+  }
 
   repaired
 }
@@ -95,10 +139,23 @@ fn Walk.content(
   parent: Str,
   is_outermost: Bool = false,
 ) -> List<Inline> {
+  claim @accounts_for(
+    old self,
+    result == content,
+    faults.in_content(content, content.size, parent, false).is_empty()
+      or faults.in_content(content, content.size, parent, true).is_empty(),
+  )
   claim substance.of_content(result) == substance.of_content(content)
 
   var repaired = List<Inline>()
   for at, inline in content {
+    invariant @accounts_for(
+      old self,
+      repaired == content[..at],
+      faults.in_content(content, at, parent, false).is_empty()
+        or faults.in_content(content, at, parent, true).is_empty(),
+    )
+
     is_first = is_outermost and at == 0
     is_last = is_outermost and at == content.size - 1
     repaired.push(@inline(inline, "{parent}.content[{at}]", is_first, is_last))
@@ -108,6 +165,12 @@ fn Walk.content(
 }
 
 fn Walk.inline(edit self, inline: Inline, here: Str, is_first: Bool, is_last: Bool) -> Inline {
+  claim @accounts_for(
+    old self,
+    result == inline,
+    faults.in_inline(inline, here, false).is_empty()
+      or faults.in_inline(inline, here, true).is_empty(),
+  )
   claim substance.of_inline(result) == substance.of_inline(inline)
 
   match inline {
@@ -121,6 +184,10 @@ fn Walk.inline(edit self, inline: Inline, here: Str, is_first: Bool, is_last: Bo
 }
 
 fn Walk.joined(edit self, text: Str, here: Str, is_first: Bool, is_last: Bool) -> Verbatim {
+  proof if faults.in_characters(utf8_chars(text), here.bytes + ".text").is_empty() {
+    spacing.faultless_is_clean(utf8_chars(text), here.bytes + ".text")
+  }
+
   Verbatim { text: @noted(:white_space, text, spacing.joined(text, is_first, is_last), here) }
 }
 

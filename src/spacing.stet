@@ -1,12 +1,26 @@
 // Repairs the white space in one text, code span or literal block.
+import ./faults
 import ./obstacles { lost_character }
 import ./spelling { is_space }
 import ./substance { visible }
 
 const tab_stop = 8
 
+spec fn is_lost_code(c: Int) -> Bool { c == '\t' or faults.ends_line(c) }
+
+pub spec fn is_clean(text: [u8]) -> Bool {
+  every c in utf8_chars(text) { not is_lost_code(c) }
+}
+
+pub spec fn is_clean_literal(text: [u8]) -> Bool {
+  every c in utf8_chars(text) { c == '\n' or not is_lost_code(c) }
+}
+
 pub fn with_lf_endings(literal: Str) -> Text {
+  claim if is_clean_literal(literal) { result == literal }
   claim visible(result) == visible(literal)
+
+  if not has_lost_character(literal) { return literal }
 
   proof utf8_chars_replaced(literal, "\r\n", "\n", substance.is_visible)
   var changed = ""
@@ -20,7 +34,10 @@ pub fn with_lf_endings(literal: Str) -> Text {
 }
 
 pub fn with_tabs_expanded(literal: Str) -> Text {
+  claim if is_clean_literal(literal) { result == literal }
   claim visible(result) == visible(literal)
+
+  if not has_lost_character(literal) { return literal }
 
   var expanded = "", past_stop = 0
   for c in literal.chars {
@@ -34,13 +51,26 @@ pub fn with_tabs_expanded(literal: Str) -> Text {
   expanded
 }
 
+fn has_lost_character(literal: Str) -> Bool {
+  claim result == not is_clean_literal(literal)
+
+  for c in literal.chars {
+    if c != '\n' and is_lost(c) { return true }
+  }
+
+  false
+}
+
 // Only a block with a `}}}` line has to lose them, since it's written by indenting.
 pub fn without_outer_blank_lines(literal: Str) -> Text {
+  claim if spelling.can_spell_literal(literal, false) { result == literal }
   claim visible(result) == visible(literal)
 
   if not spelling.has_closing_fence(literal) { return literal }
 
   lines = literal.split('\n').list()
+  if not is_blank(lines[0]) and not is_blank(lines[lines.size - 1]) { return literal }
+
   var start: Size = 0, end = lines.size
   while start < end and is_blank(lines[start]) {
     invariant visible_lines(lines[start..end]) == visible_lines(lines)
@@ -72,7 +102,10 @@ fn is_blank(line: Str) -> Bool {
 // Turns each run of spaces, tabs and line endings into one space, unless it's only spaces. Such a
 // run is removed instead where it's at an end of the whole paragraph or heading.
 pub fn joined(text: Str, starts_block: Bool = false, ends_block: Bool = false) -> Text {
+  claim if is_clean(text) { result == text }
   claim visible(result) == visible(text)
+
+  if not text.chars.any(is_lost) { return text }
 
   chars = text.char_list()
   runs = chars.chunks_by(c => c == ' ' or is_lost(c))
@@ -119,5 +152,25 @@ proof fn spaces_are_invisible(count: Int) {
   if count > 0 {
     spaces_are_invisible(count - 1)
     utf8_chars_join(" ", " ".bytes.repeat(count - 1))
+  }
+}
+
+pub proof fn faultless_is_clean(characters: [Int], path: [u8]) {
+  require faults.in_characters(characters, path).is_empty()
+  claim every c in characters { not is_lost_code(c) }
+
+  if characters.size > 0 { faultless_is_clean(characters[..characters.size - 1], path) }
+}
+
+pub proof fn faultless_lines_are_clean(lines: [List<u8>], path: [u8]) {
+  require faults.in_lines(lines, path).is_empty(), every line in lines { is_utf8(line) }
+  claim is_utf8(lines.join("\n")) and is_clean_literal(lines.join("\n"))
+
+  if lines.last() is some(line) {
+    before = lines[..lines.size - 1]
+    faultless_lines_are_clean(before, path)
+    faultless_is_clean(utf8_chars(line), path + ", line " + signed_decimal(lines.size))
+    utf8_chars_join(before.join("\n"), "\n")
+    utf8_chars_join(before.join("\n") + "\n", line)
   }
 }
