@@ -39,6 +39,8 @@ pub fn find(page: Page) -> List<Obstacle> {
 
 // Searches just one block, whose path is `here`.
 pub fn in_block(block: Block, previous: read Block?, here: Str) -> List<Obstacle> {
+  claim as_faults(result) == faults.in_block(block, previous, here)
+
   var search = Search {}
   search.in_block(block, previous, here)
   search.found
@@ -46,6 +48,8 @@ pub fn in_block(block: Block, previous: read Block?, here: Str) -> List<Obstacle
 
 // Searches just the content of the paragraph or heading whose path is `parent`.
 pub fn in_content(content: [Inline], parent: Str) -> List<Obstacle> {
+  claim as_faults(result) == faults.in_content(content, content.size, parent, false)
+
   var search = Search {}
   search.in_content(content, parent, in_link: false)
   search.found

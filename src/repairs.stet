@@ -5,6 +5,7 @@ import ./obstacles { Obstacle }
 import ./page { Block, Heading, Inline, ItemList, Link, Page, Span, Verbatim }
 import ./spacing
 import ./substance
+import ./tally
 
 pub table Repair | message: Str {
   line_endings   | "line endings changed to LF"
@@ -21,6 +22,9 @@ pub data Change { location: Text, repair: Repair }
 pub data Repaired { page: Page, changes: List<Change>, remaining: List<Obstacle> }
 
 pub fn apply(original: Page) -> Repaired {
+  // There's one remaining obstacle for each fault in the repaired page.
+  claim result.remaining.size == faults.in_page(result.page).size
+
   // A page is changed only if a change is listed, and never if an ordinary run would write it.
   claim if result.changes.is_empty() { result.page == original }
   claim if faults.in_page(original).is_empty() { result.changes.is_empty() }
@@ -30,6 +34,7 @@ pub fn apply(original: Page) -> Repaired {
 
   var walk = Walk {}
   blocks = walk.blocks(original.blocks, "blocks")
+  proof tally.counts_blocks(blocks, blocks.size, "blocks")
   Repaired { page: Page { blocks }, changes: walk.changes, remaining: walk.remaining }
 }
 
@@ -43,6 +48,7 @@ spec fn Walk.accounts_for(self, earlier: Walk, is_same: Bool, is_faultless: Bool
 }
 
 fn Walk.blocks(edit self, blocks: [Block], path: Str) -> List<Block> {
+  claim @remaining.size == old @remaining.size + tally.of_blocks(result)
   claim @accounts_for(
     old self,
     result == blocks,
@@ -52,6 +58,7 @@ fn Walk.blocks(edit self, blocks: [Block], path: Str) -> List<Block> {
 
   var kept = List<Block>()
   for at, block in blocks {
+    invariant @remaining.size == old @remaining.size + tally.of_blocks(kept)
     invariant @accounts_for(
       old self,
       kept == blocks[..at],
@@ -72,13 +79,17 @@ fn Walk.blocks(edit self, blocks: [Block], path: Str) -> List<Block> {
 
 // `previous` is the block that this one will follow in the repaired page.
 fn Walk.block(edit self, block: Block, previous: read Block?, here: Str) -> Block {
+  proved require not (block is :list(list) and list.items.is_empty())
+  claim @remaining.size == old @remaining.size + tally.of_block(result, previous)
   claim @accounts_for(old self, result == block, faults.in_block(block, previous, here).is_empty())
   claim substance.of_block(result) == substance.of_block(block)
 
   match block {
     :heading(heading) if heading.level > obstacles.deepest_heading => {
       @changes.push(Change { location: here, repair: :deep_heading })
-      :paragraph(Span { content: [:bold(Span { content: @prose(heading.content, here) })] })
+      bold = Inline.bold(Span { content: @prose(heading.content, here) })
+      proof tally.bold_adds_none(bold)
+      :paragraph(Span { content: [bold] })
     }
     :heading(heading) => :heading(Heading { ..heading, content: @prose(heading.content, here) })
     :paragraph(span) => :paragraph(Span { content: @prose(span.content, here) })
@@ -92,6 +103,7 @@ fn Walk.block(edit self, block: Block, previous: read Block?, here: Str) -> Bloc
       }
 
       repaired = Block.literal(Verbatim { text: @literal(literal.text, here) })
+      proof tally.counts_block(repaired, previous, here)
       @remaining.append(obstacles.in_block(repaired, previous, here))
       repaired
     }
@@ -99,6 +111,8 @@ fn Walk.block(edit self, block: Block, previous: read Block?, here: Str) -> Bloc
 }
 
 fn Walk.items(edit self, items: [List<Block>], parent: Str) -> List<List<Block>> {
+  claim result.size == items.size
+  claim @remaining.size == old @remaining.size + tally.of_items(result)
   claim @accounts_for(
     old self,
     result == items,
@@ -128,7 +142,10 @@ fn Walk.literal(edit self, text: Str, here: Str) -> Text {
 
 // Repairs the whole content of a paragraph or a heading.
 fn Walk.prose(edit self, content: [Inline], here: Str) -> List<Inline> {
+  claim @remaining.size == old @remaining.size + tally.of_content(result)
+
   repaired = @content(content, here, is_outermost: true)
+  proof tally.moved_content(repaired, repaired.size, here, "", false)
   @remaining.append(obstacles.in_content(repaired, here))
   repaired
 }
@@ -139,6 +156,7 @@ fn Walk.content(
   parent: Str,
   is_outermost: Bool = false,
 ) -> List<Inline> {
+  claim @remaining == old @remaining
   claim @accounts_for(
     old self,
     result == content,
@@ -165,6 +183,7 @@ fn Walk.content(
 }
 
 fn Walk.inline(edit self, inline: Inline, here: Str, is_first: Bool, is_last: Bool) -> Inline {
+  claim @remaining == old @remaining
   claim @accounts_for(
     old self,
     result == inline,
