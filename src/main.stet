@@ -9,7 +9,7 @@ import cli
 import file_details
 import io
 import printf
-import ./convert { Problem }
+import ./convert
 import ./repair_file
 import ./report { RepairRow, Row }
 
@@ -103,6 +103,16 @@ fn convert_folder(articles: Path, out: Path, width: Width) -> List<Row> {
   rows
 }
 
+spec fn was_repaired(row: RepairRow, articles: Path, out: Path) -> Bool {
+  any repair_file.repair(from, to) returned outcome {
+    from == file_in(articles, row.file_name)
+      and to == file_in(out, row.file_name)
+      and outcome == row.outcome
+  }
+}
+
+fn file_in(folder: Path, name: Str) -> Path { "{folder}/{name}" }
+
 type SameFolder {}
 
 SameFolder is Shown {
@@ -130,6 +140,29 @@ fn originals_in(out: Path, articles: Path, file_names: [Text]) -> Set<Text> {
 
 // Fails only if one of the two folders can't be used, or they're the same.
 fn repair_folder(articles: Path, out: Path) -> List<RepairRow> {
+  // Each article gets a row, in order, whatever became of those before it.
+  claim if fails { repair_file.repair never called }
+  claim if succeeds {
+    any io.list_names(folder) returned names {
+      folder == articles and result.map(row => row.file_name.bytes) == article_names(names)
+    }
+  }
+
+  // Nothing is saved until the folders are known to differ.
+  claim before repair_file.repair(_, _) { io.is_same_file(articles, out) returned false }
+
+  // A row says that its article was saved only if that's what came of repairing it.
+  claim if succeeds {
+    every row in result {
+      row.outcome is :not_saved(_) or was_repaired(row, articles, out)
+    }
+  }
+
+  // Whatever kept an article from being saved is passed on to the user.
+  claim after repair_file.repair(_, _) returned :not_saved(problems) {
+    any complain(_, messages) returned _ { messages == problems.flat_map(report.messages) }
+  }
+
   file_names = io.list_names(articles).filter(name => name.ends_with(".json"))
   io.make_folders(out)
   if io.is_same_file(articles, out) { fail SameFolder {} }
@@ -141,11 +174,11 @@ fn repair_folder(articles: Path, out: Path) -> List<RepairRow> {
     outcome: repair_file.Outcome = if originals.has(file_name) {
       :not_saved([:unsaved("an article is a link to that file in OUT")])
     } else {
-      repair_file.repair("{articles}/{file_name}", "{out}/{file_name}")
+      repair_file.repair(file_in(articles, file_name), file_in(out, file_name))
     }
 
     if outcome is :not_saved(problems) {
-      for problem in problems { complain(file_name, report.messages(problem)) }
+      complain(file_name, problems.flat_map(report.messages))
       if problems is not [:unsaved(_)] { mention_earlier(file_name, file_name, earlier_files) }
     }
 
@@ -173,6 +206,15 @@ fn main() -> u8 {
     }
   }
 
+  // An ordinary run never repairs, and --repair writes no markup.
+  claim before repair_folder(_, _) {
+    any cli.read<Options>(_) returned options { options.repair }
+  }
+
+  claim before convert_folder(_, _, _) {
+    any cli.read<Options>(_) returned options { not options.repair }
+  }
+
   // The report is about the pages that were converted, or repaired.
   claim before io.write_stdout(printed) {
     any convert_folder(_, _, _) returned rows { printed == report.comparison(rows).bytes }
@@ -188,7 +230,15 @@ fn main() -> u8 {
     }
   }
 
-  claim if convert_folder failed _ { result == 2 }
+  claim every repair_folder(_, _) returned rows {
+    if io.write_stdout returned _ {
+      result == if rows.any(row => row.outcome is :not_saved(_)) { 1 } else { 0 }
+    } else {
+      result == 3
+    }
+  }
+
+  claim if convert_folder failed _ or repair_folder failed _ { result == 2 }
 
   options = cli.read<Options>("helpwriter") catch e { return cli.report(e) }
   if options.repair {
