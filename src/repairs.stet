@@ -121,15 +121,7 @@ fn Walk.items(edit self, items: [List<Block>], parent: Str) -> List<List<Block>>
   claim substance.of_items(result) == substance.of_items(items)
 
   var repaired = List<List<Block>>()
-  for at, item in items {
-    invariant @accounts_for(
-      old self,
-      repaired == items[..at],
-      faults.in_items(items, at, parent).is_empty(),
-    )
-
-    repaired.push(@blocks(item, "{parent}.items[{at}]"))
-  }
+  for at, item in items { repaired.push(@blocks(item, "{parent}.items[{at}]")) }
 
   repaired
 }
@@ -167,13 +159,6 @@ fn Walk.content(
 
   var repaired = List<Inline>()
   for at, inline in content {
-    invariant @accounts_for(
-      old self,
-      repaired == content[..at],
-      faults.in_content(content, at, parent, false).is_empty()
-        or faults.in_content(content, at, parent, true).is_empty(),
-    )
-
     is_first = is_outermost and at == 0
     is_last = is_outermost and at == content.size - 1
     repaired.push(@inline(inline, "{parent}.content[{at}]", is_first, is_last))

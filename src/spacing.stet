@@ -84,10 +84,7 @@ pub fn without_outer_blank_lines(literal: Str) -> Text {
     end -= 1
   }
 
-  proof {
-    joining_keeps_visible(lines)
-    joining_keeps_visible(lines[start..end])
-  }
+  proof { joining_keeps_visible(lines) }
 
   lines[start..end].join("\n")
 }
@@ -149,10 +146,7 @@ proof fn spaces_are_invisible(count: Int) {
   require count >= 0
   claim visible(" ".bytes.repeat(count)) == []
 
-  if count > 0 {
-    spaces_are_invisible(count - 1)
-    utf8_chars_join(" ", " ".bytes.repeat(count - 1))
-  }
+  if count > 0 { spaces_are_invisible(count - 1) }
 }
 
 pub proof fn faultless_is_clean(characters: [Int], path: [u8]) {
@@ -171,6 +165,5 @@ pub proof fn faultless_lines_are_clean(lines: [List<u8>], path: [u8]) {
     faultless_lines_are_clean(before, path)
     faultless_is_clean(utf8_chars(line), path + ", line " + signed_decimal(lines.size))
     utf8_chars_join(before.join("\n"), "\n")
-    utf8_chars_join(before.join("\n") + "\n", line)
   }
 }
