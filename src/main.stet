@@ -13,8 +13,8 @@ import ./convert
 import ./repair_file
 import ./report { RepairRow, Row }
 
-// The two functions that check a page are the only ways to save a file.
-claim never uses files except [files.read, io.make_folders, convert.publish, repair_file.repair]
+// Only the two kinds of run change files, and each says below how it may.
+claim never uses files except [files.read, convert_folder, repair_folder]
 
 type Width = Int where it >= 1, "must be at least 1"
 
@@ -63,6 +63,9 @@ fn output_path(out: Path, page: Str) -> Path { "{out}/{output_name(page)}" }
 
 // Fails only if one of the two folders can't be used.
 fn convert_folder(articles: Path, out: Path, width: Width) -> List<Row> {
+  // The one function that checks a page is the only way to save a file.
+  claim never uses files except [files.read, io.make_folders, convert.publish]
+
   // Each article gets a row, in order, whatever became of those before it.
   claim if fails { convert.convert never called }
   claim if succeeds {
@@ -140,6 +143,8 @@ fn originals_in(out: Path, articles: Path, file_names: [Text]) -> Set<Text> {
 
 // Fails only if one of the two folders can't be used, or they're the same.
 fn repair_folder(articles: Path, out: Path) -> List<RepairRow> {
+  claim never uses files except [files.read, io.make_folders, repair_file.repair]
+
   // Each article gets a row, in order, whatever became of those before it.
   claim if fails { repair_file.repair never called }
   claim if succeeds {
@@ -148,13 +153,20 @@ fn repair_folder(articles: Path, out: Path) -> List<RepairRow> {
     }
   }
 
-  // Nothing is saved until the folders are known to differ.
+  // An article is saved only to its own name in OUT, once the folders are known to differ.
   claim before repair_file.repair(_, _) { io.is_same_file(articles, out) returned false }
+  claim before repair_file.repair(from, to) {
+    any io.list_names(_) returned names {
+      any name in names { from == file_in(articles, name) and to == file_in(out, name) }
+    }
+  }
 
-  // A row says that its article was saved only if that's what came of repairing it.
+  // A row holds what came of repairing its article, unless that would have replaced an original.
   claim if succeeds {
     every row in result {
-      row.outcome is :not_saved(_) or was_repaired(row, articles, out)
+      was_repaired(row, articles, out)
+        or (row.outcome is :not_saved(_)
+          and any originals_in(_, _, _) returned originals { originals.has(row.file_name) })
     }
   }
 
