@@ -1,7 +1,6 @@
 # Notes
 ## Open questions
-- Should `--repair` save over a file in OUT that an article is a link to? That can happen when OUT is
-  inside ARTICLES. It doesn't for now, since that file is an original (rule 8).
+None.
 
 ## Rules that must always hold
 1. Every page that is written parses back, by the old parser, to the same text and structure.
@@ -14,6 +13,8 @@
 8. A repair never adds, loses or reorders a character other than white space, never changes a link's
    target, and never touches the originals.
 9. Every change is listed, and an article that an ordinary run would write isn't changed.
+10. With `--sentences`, every sentence of a paragraph starts its own line.
+11. Without `--sentences`, every page is written byte for byte as it was before that option.
 
 ## Other rules
 - Only the files directly in ARTICLES whose names end in .json are read, in order of name.
@@ -43,3 +44,11 @@
 - Making a heading bold nests its content one deeper, and repairs can make a file larger. An article
   that would then be over one of the JSON reader's limits isn't saved, and is reported as unreadable.
 - An article whose file can't be saved counts as not saved, and its repairs aren't listed.
+- `--repair` never saves over a file in OUT that an article is a link to, since that's an original.
+- Only an ordinary space separates sentences. A no-break space is part of a word.
+- Where several spaces separate two sentences, one becomes the end of the line, and the others are
+  still written, as in `[= =]Next`. A sentence that begins like a marker has it quoted: `[=-=] Next`.
+- A code span can begin a sentence, and its first letter counts like any other. But it's never broken
+  (rule 1), so a sentence doesn't end if the only spaces after it are in code.
+- A link whose label is its target is written as `[[target|label]]` if a line has to end in that label
+  for `--sentences`.
