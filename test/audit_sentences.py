@@ -1,0 +1,71 @@
+#!/usr/bin/env python3
+"""Runs the built program, $PROGRAM, on random articles that are full of sentences."""
+import hashlib
+import json
+import os
+import subprocess
+import sys
+from pathlib import Path
+
+sys.dont_write_bytecode = True
+from articles import rng, several
+
+PAGES, WIDTHS = 1_500, [1, 24, 1_000_000]
+SCRAPS = r""". . ? ! " ' ) ( ” a z word A Z Word é 7 1. - = * _ ` { [ ] \ """.split()
+SCRAPS += [" "] * 8 + [". ", ". ", "? ", "! ", "\xa0"]
+
+# The digest of the pages that the program wrote for these articles before it had --sentences.
+BEFORE = "e83f5f8fb5392a60f4b1aa7bf984bd2589d2f5f6020c227058bc63898cec63bd"
+
+
+def random_text():
+    return "".join(several(lambda: rng.choice(SCRAPS), 6))
+
+
+def random_inline(depth, in_link=False):
+    spans = ["bold", "italic"] + ["link"] * (not in_link)
+    kind = rng.choice(["text"] * 6 + ["code", "code", "break"] + spans * (depth > 0))
+    if kind == "break":
+        return {"type": kind}
+    if kind in ("text", "code"):
+        return {"type": kind, "text": random_text()}
+
+    content = several(lambda: random_inline(depth - 1, in_link or kind == "link"), 3)
+    if kind != "link":
+        return {"type": kind, "content": content}
+
+    target = random_text().replace('"', "")
+    label = rng.choice([content, [{"type": "text", "text": target}]])
+    return {"type": kind, "target": target, "content": label}
+
+
+def random_block(depth):
+    kind = rng.choice(["paragraph"] * 3 + ["heading", "literal"] + ["list"] * (depth > 0))
+    if kind == "literal":
+        return {"type": kind, "text": "\n".join(several(random_text, 3))}
+    if kind == "list":
+        items = several(lambda: several(lambda: random_block(depth - 1), 2), 2, 1)
+        return {"type": kind, "ordered": rng.random() < 0.5, "items": items}
+    level = {"level": 1} if kind == "heading" else {}
+    return {"type": kind, **level, "content": several(lambda: random_inline(2), 6)}
+
+
+def run(out, width, *options):
+    """Returns the report, and the markup of each page."""
+    command = [os.environ["PROGRAM"], "in", out, "--width", str(width), *options]
+    result = subprocess.run(command, capture_output=True)
+    assert result.returncode == 0 and not result.stderr, result.stderr
+    return result.stdout, [path.read_bytes().decode() for path in sorted(Path(out).iterdir())]
+
+
+pages = [several(lambda: random_block(2), 3, 1) for _ in range(PAGES)]
+os.mkdir("in")
+for number, blocks in enumerate(pages):
+    Path(f"in/{number:04}.json").write_text(json.dumps({"blocks": blocks}))
+
+digest = hashlib.sha256()
+for width in WIDTHS:
+    _, plain = run(f"plain-{width}", width)
+    digest.update(json.dumps(plain).encode())
+
+assert digest.hexdigest() == BEFORE, digest.hexdigest()
