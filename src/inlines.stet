@@ -2,6 +2,7 @@
 // separated by a space or by the end of a line, and the old parser reads either as one space.
 import ./page { Inline, Link }
 import ./paragraphs { is_piece, is_word }
+import ./sentences
 import ./spellable
 import ./spelling
 
@@ -14,7 +15,8 @@ table Style | mark: Str | opener: Str {
 
 type Speller {
   is_one_line: Bool,
-  runs: List<List<Text>> = [],  // the runs that a line break has ended
+  gaps: [Bool] = [],            // which of the coming spaces end a run, or empty if none is to
+  runs: List<List<Text>> = [],  // the runs that a line break or a gap has ended
   words: List<Text> = [],       // the finished words of this run
   word: Text = "",
 }
@@ -24,15 +26,17 @@ spec fn are_words(words: [Text]) -> Bool {
   every word in words { is_word(word) }
 }
 
-// Returns the runs of words between a tidied paragraph's line breaks. Each has to start a line.
-pub fn paragraph_runs(content: [Inline]) -> List<List<Text>> {
+// Returns the runs of words between a tidied paragraph's line breaks, and with `by_sentence`,
+// between its sentences too. Each has to start a line.
+pub fn paragraph_runs(content: [Inline], by_sentence: Bool) -> List<List<Text>> {
   proved require spellable.all_content(content)
   claim every run in result { are_words(run) }
 
   // A paragraph needs some markup in order to exist.
   if content.is_empty() { return [[spelling.verbatim("")]] }
 
-  var speller = Speller { is_one_line: false }
+  gaps = if by_sentence { sentences.gaps(content) } else { List<Bool>() }
+  var speller = Speller { is_one_line: false, gaps }
   if content.last() is some(:line_break) {
     // A backslash isn't a break unless another line follows it.
     speller.add_content(content[..content.size - 1], closer: "")
@@ -110,14 +114,24 @@ fn Speller.add_text(edit self, text: Str, in_brackets: Bool) {
 }
 
 // The parser keeps only the first space of a run, and none at the start of a line.
-fn Speller.add_spaces(edit self, count: Int) {
+fn Speller.add_spaces(edit self, count: Size) {
   var left = count
   if left > 0 and not @word.is_empty() {
     @end_word()
     left -= 1
   }
 
+  @pass_spaces(count)
   if left > 0 { @add(spelling.verbatim(" ".repeat(left))) }
+}
+
+// Moves past the next `count` spaces that the reader will see, and ends the run at a gap.
+fn Speller.pass_spaces(edit self, count: Size) {
+  passed = @gaps.first_items(count)
+  @gaps = @gaps[passed.size..]
+  for is_gap in passed {
+    if is_gap { @end_run() }
+  }
 }
 
 fn Speller.end_word(edit self) {
@@ -126,12 +140,14 @@ fn Speller.end_word(edit self) {
   @words.push(replace(edit @word, ""))
 }
 
+fn Speller.end_run(edit self) { @runs.push(replace(edit @words, [])) }
+
 fn Speller.add_break(edit self) {
   if @is_one_line { return @add(inline_break) }
 
   @add(`\`)
   @end_word()
-  @runs.push(replace(edit @words, []))
+  @end_run()
 }
 
 fn Speller.add_styled(edit self, style: Style, content: [Inline], next: read Inline?, outer: Str) {
@@ -161,7 +177,13 @@ fn Speller.add_link(edit self, link: Link) {
 
   target = spelling.link_target(link.target) else spelling.missed_obstacle()
   @add("[[{target}")
-  if not (link.content is [:text(label)] and label.text == link.target) {
+
+  // A target can stand for the label too, unless a line has to end inside it.
+  is_target_shown = link.content is [:text(label)] and label.text == link.target
+  spaces = link.target.bytes.count(byte => byte == ' ')
+  if is_target_shown and not @gaps.first_items(spaces).has(true) {
+    @pass_spaces(spaces)
+  } else {
     @add("|")
     @add_content(link.content, closer: "]]")
   }

@@ -3,8 +3,8 @@ import ./legacy
 
 // Returns a paragraph's markup, after checking that the old parser reads it back, whether its words
 // share lines or each has its own.
-fn spelled(content: [Inline]) -> Text {
-  runs = paragraph_runs(content)
+fn spelled(content: [Inline], by_sentence: Bool = false) -> Text {
+  runs = paragraph_runs(content, by_sentence)
   for gap in [" ", "\n"] {
     expect legacy.parse(runs.map(words => words.join(gap)).join("\n")).blocks
       == [paragraph(content)]
@@ -56,4 +56,29 @@ test "a break ends its line, unless there can be no next line" {
   content = [text("a"), :line_break, text("b"), :line_break]
   expect spelled(content) == "a\\\nb[br]"
   expect heading_words(content) == ["a[br]b[br]"]
+}
+
+fn bare_link(target: Str) -> Inline { link(target, [text(target)]) }
+
+test "a sentence starts a run, whatever is escaped or spelled out before it" {
+  content = [text("é *_ "), code("` "), :line_break, bare_link("a b"), text(". Go. Now")]
+  expect spelled(content, by_sentence: true) == "é [=*_=] \{\{` }}\\\n[[\"a b\"]].\nGo.\nNow"
+  expect spelled(content) == "é [=*_=] \{\{` }}\\\n[[\"a b\"]]. Go. Now"
+}
+
+test "the spaces between sentences survive, in or beside a span" {
+  expect spelled([text("Go.   Now. ")], by_sentence: true) == "Go.\n[=  =]Now.[= =]"
+  expect spelled([bold([text("Go. ")]), text("Now")], by_sentence: true) == "[b:Go.\n]Now"
+  expect spelled([bold([text("Go. ")]), text(" Now")], by_sentence: true) == "[b:Go. ]\nNow"
+  expect spelled([text("Go. "), :line_break, text("Now")], by_sentence: true) == "Go. \\\nNow"
+}
+
+test "a target is repeated as its label only if a sentence needs a line to end there" {
+  expect spelled([bare_link("Go. Now")]) == `[["Go. Now"]]`
+  expect spelled([bare_link("Go. Now")], by_sentence: true) == "[[\"Go. Now\"|Go.\nNow]]"
+  expect spelled([text("Go."), bare_link(" Now")], by_sentence: true) == "Go.[[\" Now\"|\nNow]]"
+  expect spelled([bare_link("Go. "), text("Now")], by_sentence: true) == "[[\"Go. \"|Go.\n]]Now"
+  expect spelled([bare_link("Go. "), text("now")], by_sentence: true) == `[["Go. "]]now`
+  expect spelled([text("Go. "), bare_link("Ask us."), text(" Now")], by_sentence: true)
+    == "Go.\n[[\"Ask us.\"]]\nNow"
 }

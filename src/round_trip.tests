@@ -125,8 +125,10 @@ test "whatever is written reads back" {
   var rng = random.new(1), written = 0
   for _ in 0..10_000 {
     page = page_of(random_blocks(edit rng, 3))
-    markup = writer.write(page, rng.between(1, 40)) catch writer.Inexpressible(_) { continue }
+    width = rng.between(1, 40)
+    markup = writer.write(page, width) catch writer.Inexpressible(_) { continue }
     expect legacy.parse(markup) == page.tidied()
+    expect legacy.parse(writer.write(page, width, by_sentence: true)) == page.tidied()
     written += 1
   }
 
@@ -142,8 +144,8 @@ test "whatever the parser can produce is written" {
   }
 }
 
-test "a generated page is either refused or reads back" (page: Page, width: u8) {
-  markup = writer.write(page, width) catch writer.Inexpressible(_) { return }
+test "a generated page is either refused or reads back" (page: Page, width: u8, by_sentence: Bool) {
+  markup = writer.write(page, width, by_sentence) catch writer.Inexpressible(_) { return }
   expect legacy.parse(markup) == page.tidied()
 }
 

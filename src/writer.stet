@@ -10,8 +10,9 @@ import ./wrap
 
 pub data Inexpressible { obstacles: List<Obstacle> }
 
-// Paragraphs are wrapped to `width` characters, including their indent.
-pub fn write(page: Page, width: Int) -> Text {
+// Paragraphs are wrapped to `width` characters, including their indent. With `by_sentence`, each of
+// their sentences starts a line.
+pub fn write(page: Page, width: Int, by_sentence: Bool = false) -> Text {
   claim never panics except ["deep recursion"]
 
   // A page is refused exactly when it has a fault, and the refusal lists them all.
@@ -21,10 +22,15 @@ pub fn write(page: Page, width: Int) -> Text {
   found = obstacles.find(page)
   if not found.is_empty() { fail Inexpressible { obstacles: found } }
 
-  block_lines(page.tidied().blocks, width).map(line => line + "\n").join("")
+  block_lines(page.tidied().blocks, width, by_sentence).map(line => line + "\n").join("")
 }
 
-fn block_lines(blocks: [Block], width: Int, in_item: Bool = false) -> List<Text> {
+fn block_lines(
+  blocks: [Block],
+  width: Int,
+  by_sentence: Bool,
+  in_item: Bool = false,
+) -> List<Text> {
   proved require spellable.all_blocks(blocks)
 
   var lines = List<Text>(), is_alternate = false
@@ -37,13 +43,13 @@ fn block_lines(blocks: [Block], width: Int, in_item: Bool = false) -> List<Text>
 
     match block {
       :heading(heading) => lines.push(heading_line(heading))
-      :paragraph(span) => lines.append(paragraph_lines(span.content, width))
+      :paragraph(span) => lines.append(paragraph_lines(span.content, width, by_sentence))
       :literal(literal) => lines.append(literal_lines(literal.text, previous))
       :list(list) => {
         // Two lists in a row are read as one if they have the same kind of marker.
         is_alternate =
           previous is some(:list(before)) and before.ordered == list.ordered and not is_alternate
-        lines.append(list_lines(list, is_alternate, width))
+        lines.append(list_lines(list, is_alternate, width, by_sentence))
       }
     }
   }
@@ -62,11 +68,11 @@ fn heading_line(heading: Heading) -> Text {
   words.join(" ")
 }
 
-fn paragraph_lines(content: [Inline], width: Int) -> List<Text> {
+fn paragraph_lines(content: [Inline], width: Int, by_sentence: Bool) -> List<Text> {
   proved require spellable.all_content(content)
   claim every line in result { paragraphs.is_line(line) }
 
-  inlines.paragraph_runs(content).flat_map(words => wrap.lines(words, width))
+  inlines.paragraph_runs(content, by_sentence).flat_map(words => wrap.lines(words, width))
 }
 
 fn literal_lines(literal: Str, previous: read Block?) -> List<Text> {
@@ -79,14 +85,14 @@ fn literal_lines(literal: Str, previous: read Block?) -> List<Text> {
   }
 }
 
-fn list_lines(list: ItemList, is_alternate: Bool, width: Int) -> List<Text> {
+fn list_lines(list: ItemList, is_alternate: Bool, width: Int, by_sentence: Bool) -> List<Text> {
   proved require spellable.all_items(list.items)
 
   var lines = List<Text>()
   for at, item in list.items {
     marker = item_marker(list.ordered, is_alternate, at + 1)
     indent = marker.size + 1
-    body = block_lines(item, max(width, indent) - indent, in_item: true)
+    body = block_lines(item, max(width, indent) - indent, by_sentence, in_item: true)
     if body.is_empty() { lines.push(marker) }
     for row, line in body {
       lines.push(if row == 0 { "{marker} {line}" } else { indented(line, indent) })

@@ -2,8 +2,8 @@ import ./build { bullets, code, heading, literal, page_of, paragraph, prose, ste
 import ./legacy
 
 // Returns the blocks' markup, after checking that the old parser reads it back.
-fn written(blocks: [Block], width: Int = 72) -> Text {
-  markup = write(page_of(blocks), width)
+fn written(blocks: [Block], width: Int = 72, by_sentence: Bool = false) -> Text {
+  markup = write(page_of(blocks), width, by_sentence)
   expect legacy.parse(markup) == page_of(blocks).tidied()
   markup
 }
@@ -72,4 +72,30 @@ test "no wrapped line is a fence, or hides a marker before odd white space" {
   expect written([prose("a \{\{\{ -\u{a0}b")], 1) == "a\n[=\{\{\{=]\n[=-\u{a0}b=]\n"
   expect written([paragraph([text("a "), code("- b"), text(" "), code("\{ `")])], 1)
     == "a\n`- b`\n\{\{\{ `}}\n"
+}
+
+test "each sentence is wrapped by itself, in lists too" {
+  two = prose("Call us. Open from nine - five.")
+  expect written([two, steps([[bullets([[two]])]])], 19, by_sentence: true) == """
+    Call us.
+    Open from nine -
+    five.
+
+    1. * Call us.
+         Open from
+         nine - five.
+
+    """
+}
+
+test "a sentence that begins like a marker has it quoted, and takes no word from the last one" {
+  marker = each("-", "=", "2)")
+  expect written([prose("Go on. {marker} Now")], by_sentence: true) == "Go on.\n[={marker}=] Now\n"
+  expect written([prose("Go on. 2. Now")], by_sentence: true) == "Go on.\n[=2.=]\nNow\n"
+}
+
+test "headings and literal blocks aren't split into sentences" {
+  blocks: List<Block> = [heading(1, [text("Go. Now")]), literal("Go. Now")]
+  page = blocks + [bullets([blocks])]
+  expect written(page, by_sentence: true) == written(page)
 }
