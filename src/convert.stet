@@ -21,7 +21,7 @@ pub data Conversion {
 
 spec fn is_brief(limit: Duration?) -> Bool { limit is some(time) and time <= 30s }
 
-pub fn convert(article: Path, output: Path, width: Int) -> Conversion {
+pub fn convert(article: Path, output: Path, width: Int, by_sentence: Bool = false) -> Conversion {
   // A page has no problem exactly when it was saved.
   claim (result.problem is none) == (io.save returned _)
 
@@ -31,9 +31,11 @@ pub fn convert(article: Path, output: Path, width: Int) -> Conversion {
       and any read_article(from) returned page { from == article and legacy.gave_back(page, saved) }
   }
 
-  // That markup is just what the new writer made, at the width that was asked for.
+  // That markup is just what the new writer made, in the layout that was asked for.
   claim before io.save(_, saved, _) {
-    any writer.write(_, columns) returned markup { columns == width and markup.bytes == saved }
+    any writer.write(_, columns, splits) returned markup {
+      columns == width and splits == by_sentence and markup.bytes == saved
+    }
   }
 
   // An article's faults are all handed to the caller.
@@ -56,12 +58,15 @@ pub fn convert(article: Path, output: Path, width: Int) -> Conversion {
   // Python can't hold up the run with work that only the report needs.
   claim before legacy.Helpmark.write(_, _, limit) { is_brief(limit) }
   claim before legacy.Helpmark.parse(given, limit) {
-    is_brief(limit) or any writer.write(_, _) returned markup { markup == given }
+    is_brief(limit) or any writer.write(_, _, _) returned markup { markup == given }
   }
 
   page = read_article(article) catch problem { return Conversion { old_writer: none, problem } }
   old_writer = legacy.try_old_writer(page, width)
-  publish(page, output, width) catch problem { return Conversion { old_writer, problem } }
+  publish(page, output, width, by_sentence) catch problem {
+    return Conversion { old_writer, problem }
+  }
+
   Conversion { old_writer, problem: none }
 }
 
@@ -83,7 +88,7 @@ pub fn decode(source: [u8]) -> Page {
   Page.from_json(source) catch e { fail Problem.unreadable("{e}") }
 }
 
-fn publish(page: Page, output: Path, width: Int) {
+fn publish(page: Page, output: Path, width: Int, by_sentence: Bool = false) {
   // The claims below are about io.save, so there's no other way to change or remove a file.
   claim never uses files except [io.save]
 
@@ -111,7 +116,9 @@ fn publish(page: Page, output: Path, width: Int) {
   // No page is refused for being slow to check.
   claim before legacy.Helpmark.parse(_, limit) { limit is none }
 
-  markup = writer.write(page, width) catch e { fail Problem.inexpressible(e.obstacles) }
+  markup = writer.write(page, width, by_sentence) catch e {
+    fail Problem.inexpressible(e.obstacles)
+  }
 
   // The writer only has its own idea of the old parser, so the real one gets the last word.
   outcome = legacy.read_back(page, markup)

@@ -1,4 +1,4 @@
-// helpwriter ARTICLES OUT [--width N] [--repair]
+// helpwriter ARTICLES OUT [--width N] [--sentences] [--repair]
 //
 // Writes each ARTICLES/NAME.json as OUT/NAME.help, and prints which pages the old writer and the
 // new one get through the old parser intact. With --repair, it saves each as OUT/NAME.json
@@ -23,6 +23,7 @@ data Options {
   articles: cli.File,  // the folder of NAME.json files
   out: cli.File,       // the folder for NAME.help files
   width: Width = 72,   // wrap paragraphs at N characters
+  sentences: Bool,     // start each sentence of a paragraph on a new line
   repair: Bool,        // save repaired NAME.json files in OUT, and no markup
 }
 
@@ -44,11 +45,12 @@ spec fn article_names(names: [Text]) -> List<List<u8>> {
 }
 
 // The row holds what came of converting its own article to its own file.
-spec fn was_converted(row: Row, articles: Path, out: Path, width: Int) -> Bool {
-  any convert.convert(from, to, columns) returned conversion {
+spec fn was_converted(row: Row, articles: Path, out: Path, width: Int, by_sentence: Bool) -> Bool {
+  any convert.convert(from, to, columns, splits) returned conversion {
     from == article_path(articles, row.page)
       and to == output_path(out, row.page)
       and columns == width
+      and splits == by_sentence
       and conversion == row.conversion
   }
 }
@@ -62,7 +64,7 @@ fn output_name(page: Str) -> Text { "{page}.help" }
 fn output_path(out: Path, page: Str) -> Path { "{out}/{output_name(page)}" }
 
 // Fails only if one of the two folders can't be used.
-fn convert_folder(articles: Path, out: Path, width: Width) -> List<Row> {
+fn convert_folder(articles: Path, out: Path, width: Width, by_sentence: Bool) -> List<Row> {
   // The one function that checks a page is the only way to save a file.
   claim never uses files except [files.read, io.make_folders, convert.publish]
 
@@ -75,11 +77,11 @@ fn convert_folder(articles: Path, out: Path, width: Width) -> List<Row> {
   }
 
   claim if succeeds {
-    every row in result { was_converted(row, articles, out, width) }
+    every row in result { was_converted(row, articles, out, width, by_sentence) }
   }
 
   // Whatever kept a page from being written is passed on to the user.
-  claim after convert.convert(_, _, _) returned conversion {
+  claim after convert.convert(_, _, _, _) returned conversion {
     if conversion.problem is some(problem) {
       any complain(_, messages) returned _ { messages == report.messages(problem) }
     }
@@ -94,7 +96,8 @@ fn convert_folder(articles: Path, out: Path, width: Width) -> List<Row> {
     invariant rows.map(row => row.page.bytes + ".json") == article_names(file_names[..at])
 
     page = file_name.strip_suffix(".json") else continue
-    conversion = convert.convert(article_path(articles, page), output_path(out, page), width)
+    conversion =
+      convert.convert(article_path(articles, page), output_path(out, page), width, by_sentence)
     if conversion.problem is some(problem) {
       complain(file_name, report.messages(problem))
       if problem is not :unsaved(_) { mention_earlier(file_name, output_name(page), earlier_files) }
@@ -209,12 +212,17 @@ fn print_report(text: Str, is_all_saved: Bool) -> u8 {
 }
 
 fn main() -> u8 {
-  // A good command line is always carried out, with its own folders and width.
+  // A good command line is always carried out, with its own folders and layout.
   claim after cli.read<Options>(_) returned options {
     if options.repair {
       repair_folder(options.articles.path(), options.out.path()) called
     } else {
-      convert_folder(options.articles.path(), options.out.path(), options.width) called
+      convert_folder(
+        options.articles.path(),
+        options.out.path(),
+        options.width,
+        options.sentences,
+      ) called
     }
   }
 
@@ -223,18 +231,18 @@ fn main() -> u8 {
     any cli.read<Options>(_) returned options { options.repair }
   }
 
-  claim before convert_folder(_, _, _) {
+  claim before convert_folder(_, _, _, _) {
     any cli.read<Options>(_) returned options { not options.repair }
   }
 
   // The report is about the pages that were converted, or repaired.
   claim before io.write_stdout(printed) {
-    any convert_folder(_, _, _) returned rows { printed == report.comparison(rows).bytes }
+    any convert_folder(_, _, _, _) returned rows { printed == report.comparison(rows).bytes }
       or any repair_folder(_, _) returned rows { printed == report.repair_list(rows).bytes }
   }
 
   // Once it's printed, the exit code is 0 if every page was written, and 1 if not.
-  claim every convert_folder(_, _, _) returned rows {
+  claim every convert_folder(_, _, _, _) returned rows {
     if io.write_stdout returned _ {
       result == if rows.any(row => row.conversion.problem is not none) { 1 } else { 0 }
     } else {
@@ -261,7 +269,12 @@ fn main() -> u8 {
     return print_report(report.repair_list(rows), rows.all(row => row.outcome is :saved(_)))
   }
 
-  rows = convert_folder(options.articles.path(), options.out.path(), options.width) catch e {
+  rows = convert_folder(
+    options.articles.path(),
+    options.out.path(),
+    options.width,
+    options.sentences,
+  ) catch e {
     return io.report(2, "helpwriter: {e}")
   }
 

@@ -5,7 +5,9 @@ import server/scenarios {
   CommandResult, check_all_or_nothing, check_concurrent, read_file, run_command, start_command,
   write_file,
 }
-import ./build { bullets, code, heading, link, literal, page_of, paragraph, prose, text }
+import ./build {
+  bold, bullets, code, heading, link, literal, page_of, paragraph, prose, steps, text,
+}
 import ./legacy
 import ./obstacles
 import ./page { Block }
@@ -302,5 +304,117 @@ test "repairs that can't be printed exit with 3, and the articles are still save
     process.close_output()
     expect process.wait_for_exit(1m) == 3
     expect read_file("fixed/hours.json") == read_file("in/hours.json")
+  })
+}
+
+fn with_no_articles(scene: fn()) { scenarios.run(main, autostart: false, scene) }
+
+test "each sentence starts a line with --sentences, and only then" with scenarios {
+  with_no_articles(() => {
+    write_article("in/reset.json", [
+      heading(1, [text("Locked out? Read this")]),
+      prose(`Open Settings. Does it say "Locked?" Wait, e.g. an hour. Version 2.1 is faster!`),
+    ])
+    intact = CommandResult {
+      stdout: """
+        page   old writer  new writer
+        reset  intact      intact
+
+        Of 1 page, the old writer gets 1 through intact, and the new writer 1.
+
+        """,
+    }
+
+    expect run_command("in help --sentences") == intact
+    expect read_file("help/reset.help") == """
+      = Locked out? Read this
+
+      Open Settings.
+      Does it say "Locked?"
+      Wait, e.g. an hour.
+      Version 2.1 is faster!
+
+      """
+
+    expect run_command("in plain") == intact
+    expect read_file("plain/reset.help") == """
+      = Locked out? Read this
+
+      Open Settings. Does it say "Locked?" Wait, e.g. an hour. Version 2.1 is
+      faster!
+
+      """
+  })
+}
+
+test "sentences are found in lists, bold and labels but not in code, and wrapped" with scenarios {
+  with_no_articles(() => {
+    step = paragraph([
+      bold([text("Careful.")]),
+      text(" Run "),
+      code("ls ."),
+      text(" Now and keep the list. See "),
+      link("faq", [text("Stuck? Ask")]),
+      text("."),
+    ])
+    write_article("in/steps.json", [steps([[step]])])
+    expect run_command("in help --sentences --width 24") == CommandResult {
+      stdout: """
+        page   old writer  new writer
+        steps  intact      intact
+
+        Of 1 page, the old writer gets 1 through intact, and the new writer 1.
+
+        """,
+    }
+
+    expect read_file("help/steps.help") == """
+      1. *Careful.*
+         Run `ls .` Now and
+         keep the list.
+         See [[faq|Stuck?
+         Ask]].
+
+      """
+  })
+}
+
+test "--sentences leaves literal blocks, refusals and repairs as they are" with scenarios {
+  with_no_articles(() => {
+    write_article("in/make.json", [prose("Copy it. Run make."), literal("all:\n\tcc a.c")])
+    write_article("in/sample.json", [
+      prose("Paste this. Then save."),
+      literal("Done. Press Enter.\nBye! Now"),
+    ])
+    expect run_command("in help --sentences") == CommandResult {
+      exit_code: 1,
+      stdout: """
+        page    old writer            new writer
+        make    damaged at blocks[1]  not written
+        sample  intact                intact
+
+        Of 2 pages, the old writer gets 1 through intact, and the new writer 1.
+
+        """,
+      stderr: "make.json: blocks[1].text, line 2, character 1: a tab would turn into spaces\n",
+    }
+
+    expect read_file("help/make.help") is none
+    expect read_file("help/sample.help")
+      == "Paste this.\nThen save.\n\n\{\{\{\nDone. Press Enter.\nBye! Now\n}}}\n"
+
+    repaired = CommandResult {
+      stdout: """
+        make.json: blocks[1].text: tabs expanded
+        Of 2 articles: 1 unchanged, 1 repaired, 0 not saved.
+
+        """,
+    }
+
+    expect run_command("in fixed --repair --sentences") == repaired
+    expect run_command("in usual --repair") == repaired
+    for name in ["make", "sample"] {
+      expect read_file("fixed/{name}.json") == read_file("usual/{name}.json")
+    }
   })
 }
