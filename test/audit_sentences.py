@@ -1,16 +1,22 @@
 #!/usr/bin/env python3
-"""Runs the built program, $PROGRAM, on random articles that are full of sentences."""
+"""Runs the built program, $PROGRAM, on random articles that are full of sentences.
+
+It audits the saved files against the ticket's rule, and shares only the old module with the program.
+"""
 import hashlib
 import json
 import os
+import re
 import subprocess
 import sys
 from pathlib import Path
 
 sys.dont_write_bytecode = True
+sys.path.insert(0, str(Path(__file__).parent.parent / "legacy"))
+import helpmark
 from articles import rng, several
 
-PAGES, WIDTHS = 1_500, [1, 24, 1_000_000]
+PAGES, UNWRAPPED = 1_500, 1_000_000
 SCRAPS = r""". . ? ! " ' ) ( ” a z word A Z Word é 7 1. - = * _ ` { [ ] \ """.split()
 SCRAPS += [" "] * 8 + [". ", ". ", "? ", "! ", "\xa0"]
 
@@ -50,6 +56,43 @@ def random_block(depth):
     return {"type": kind, **level, "content": several(lambda: random_inline(2), 6)}
 
 
+# The parser shows the end of a line as a space. Here it keeps the LF, to show where lines start.
+helpmark.TOKEN = re.compile(
+    helpmark.TOKEN.pattern.replace(r"(?P<space>\s+)", r"(?P<space>[^\S\n]+) | (?P<end>\n)"), re.VERBOSE
+)
+
+# In what `shown` returns, a space in code is ␣ and a line break is ¶.
+SENTENCE_END = re.compile(r"""[.?!]["')]*([ ␣]+)(?=[^ ␣¶a-z])""")
+
+
+def shown(node):
+    if node["type"] == "code":
+        return re.sub("[.?!\"')]", "#", node["text"]).replace(" ", "␣")
+    if node["type"] == "break":
+        return "¶"
+    return node.get("text", "") + "".join(map(shown, node.get("content", [])))
+
+
+def paragraphs_in(blocks):
+    for block in blocks:
+        if block["type"] == "paragraph":
+            yield shown(block)
+        for item in block.get("items", []):
+            yield from paragraphs_in(item)
+
+
+def audit(blocks, markup, width):
+    """Checks that each sentence starts a line, and returns how many follow another."""
+    count, written = 0, paragraphs_in(helpmark.parse(markup)["blocks"])
+    for text, lines in zip(paragraphs_in(blocks), written, strict=True):
+        assert lines.replace("\n", " ") == text, markup
+        gaps = [end.span(1) for end in SENTENCE_END.finditer(text) if " " in end[1]]
+        assert all("\n" in lines[start:end] for start, end in gaps), markup
+        assert width != UNWRAPPED or lines.count("\n") == len(gaps), markup
+        count += len(gaps)
+    return count
+
+
 def run(out, width, *options):
     """Returns the report, and the markup of each page."""
     command = [os.environ["PROGRAM"], "in", out, "--width", str(width), *options]
@@ -64,8 +107,16 @@ for number, blocks in enumerate(pages):
     Path(f"in/{number:04}.json").write_text(json.dumps({"blocks": blocks}))
 
 digest = hashlib.sha256()
-for width in WIDTHS:
-    _, plain = run(f"plain-{width}", width)
+for width in [1, 24, UNWRAPPED]:
+    report, plain = run(f"plain-{width}", width)
     digest.update(json.dumps(plain).encode())
+
+    same_report, split = run(f"split-{width}", width, "--sentences")
+    assert same_report == report
+    counts = [audit(blocks, markup, width) for blocks, markup in zip(pages, split, strict=True)]
+    assert all(count or old == new for count, old, new in zip(counts, plain, split))
+
+    # Plenty of the random articles have a sentence to split off, and plenty have none.
+    assert PAGES / 3 < counts.count(0) < PAGES * 2 / 3
 
 assert digest.hexdigest() == BEFORE, digest.hexdigest()

@@ -50,6 +50,22 @@ assert set(os.listdir("out")) == {f"{name}.help" for name in pages if name != "t
 for name in ["long", "markers"]:
     assert max(map(len, Path(f"out/{name}.help").read_text().splitlines())) <= 72
 
+# Long runs of the marks around a sentence's end mustn't be searched again for each one.
+wordy = {
+    "closers": [paragraph("Go." + ")" * 1_000_000 + " " * 1_000_000 + "Now")],
+    "deepest": nested_spans(DEEPEST),
+    "many": [paragraph("Open it. " * 100_000 + "Done.")],
+}
+os.mkdir("wordy")
+for name, blocks in wordy.items():
+    Path(f"wordy/{name}.json").write_text(json.dumps({"blocks": blocks}))
+
+command = [os.environ["PROGRAM"], "wordy", "split", "--sentences"]
+assert subprocess.run(command, capture_output=True, timeout=120).returncode == 0
+assert len(Path("split/closers.help").read_text().splitlines()) == 2
+assert Path("split/deepest.help").read_text() == Path("out/deepest-spans.help").read_text()
+assert Path("split/many.help").read_text() == "Open it.\n" * 100_000 + "Done.\n"
+
 
 def deep_heading(text):
     return paragraph(text) | {"type": "heading", "level": 4}
