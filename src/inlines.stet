@@ -2,6 +2,7 @@
 // separated by a space or by the end of a line, and the old parser reads either as one space.
 import ./page { Inline, Link }
 import ./paragraphs { is_piece, is_word }
+import ./prose
 import ./sentences
 import ./spellable
 import ./spelling
@@ -26,11 +27,29 @@ spec fn are_words(words: [Text]) -> Bool {
   every word in words { is_word(word) }
 }
 
+spec fn spaces_in(text: Str) -> Int { text.bytes.count(byte => byte == ' ') }
+
+// The speller went past this many spaces and line breaks, and ended a run at just the gaps and the
+// breaks.
+spec fn Speller.has_passed(self, before: Speller, spaces: Int, breaks: Int) -> Bool {
+  @is_one_line == before.is_one_line
+    and @gaps.size == max(before.gaps.size - spaces, 0)
+    and (@is_one_line
+      or @runs.size + @gaps.count(is_gap => is_gap)
+        == before.runs.size + before.gaps.count(is_gap => is_gap) + breaks)
+}
+
 // Returns the runs of words between a tidied paragraph's line breaks, and with `by_sentence`,
 // between its sentences too. Each has to start a line.
 pub fn paragraph_runs(content: [Inline], by_sentence: Bool) -> List<List<Text>> {
   proved require spellable.all_content(content)
   claim every run in result { are_words(run) }
+
+  // A run is started for each gap if that's asked for, for each break but a final one, and for no
+  // other reason.
+  spec breaks = prose.break_count(content) - if content.last() is some(:line_break) { 1 } else { 0 }
+  claim result.size
+    == 1 + breaks + if by_sentence { sentences.gaps(content).count(is_gap => is_gap) } else { 0 }
 
   // A paragraph needs some markup in order to exist.
   if content.is_empty() { return [[spelling.verbatim("")]] }
@@ -85,12 +104,14 @@ fn Speller.add(edit self, piece: Str) {
 // `closer` is the markup that will end the innermost open span.
 fn Speller.add_content(edit self, content: [Inline], closer: Str) {
   proved require spellable.all_content(content)
+  claim @has_passed(old self, prose.space_count(content), prose.break_count(content))
 
   for at, inline in content { @add_inline(inline, content.get(at + 1), closer) }
 }
 
 fn Speller.add_inline(edit self, inline: Inline, next: read Inline?, closer: Str) {
   proved require spellable.one_inline(inline)
+  claim @has_passed(old self, prose.space_count([inline]), prose.breaks_in_one(inline))
 
   match inline {
     :text(plain) => @add_text(plain.text, in_brackets: closer.starts_with("]"))
@@ -103,18 +124,26 @@ fn Speller.add_inline(edit self, inline: Inline, next: read Inline?, closer: Str
 }
 
 fn Speller.add_text(edit self, text: Str, in_brackets: Bool) {
+  claim @has_passed(old self, spaces_in(text), 0)
+
   var rest = text
   while not rest.is_empty() {
+    invariant @has_passed(old self, spaces_in(text) - spaces_in(rest), 0)
+    invariant spaces_in(rest) <= spaces_in(text)
+
     after_spaces = rest.trim_start_chars(" ")
     @add_spaces(rest.size - after_spaces.size)
     (word, _) = after_spaces.cut(' ')
     @add(spelling.plain_word(word, in_brackets))
+    prove spaces_in(rest) == rest.size - after_spaces.size + spaces_in(after_spaces)
     rest = after_spaces[word.size..]
   }
 }
 
 // The parser keeps only the first space of a run, and none at the start of a line.
 fn Speller.add_spaces(edit self, count: Size) {
+  claim @has_passed(old self, count, 0)
+
   var left = count
   if left > 0 and not @word.is_empty() {
     @end_word()
@@ -127,6 +156,10 @@ fn Speller.add_spaces(edit self, count: Size) {
 
 // Moves past the next `count` spaces that the reader will see, and ends the run at a gap.
 fn Speller.pass_spaces(edit self, count: Size) {
+  // All that comes before a gap is in finished words, so it stays on the earlier line.
+  proved require @word.is_empty() or not @gaps.first_items(count).has(true)
+  claim @has_passed(old self, count, 0)
+
   passed = @gaps.first_items(count)
   @gaps = @gaps[passed.size..]
   for is_gap in passed {
@@ -152,6 +185,7 @@ fn Speller.add_break(edit self) {
 
 fn Speller.add_styled(edit self, style: Style, content: [Inline], next: read Inline?, outer: Str) {
   proved require spellable.all_content(content)
+  claim @has_passed(old self, prose.space_count(content), prose.break_count(content))
 
   touches_word = spelling.is_word_byte(@word.bytes.last())
     or (next is some(:text(after)) and spelling.is_word_byte(after.text.get(0)))
@@ -174,6 +208,7 @@ fn has_solid_edges(content: [Inline]) -> Bool {
 
 fn Speller.add_link(edit self, link: Link) {
   proved require spellable.one_inline(:link(link))
+  claim @has_passed(old self, prose.space_count(link.content), prose.break_count(link.content))
 
   target = spelling.link_target(link.target) else spelling.missed_obstacle()
   @add("[[{target}")

@@ -19,6 +19,21 @@ pub spec fn seen_in_one(inline: Inline) -> List<Seen> {
 // A line can end only at a space outside code.
 pub spec fn can_end_line(shown: Seen) -> Bool { shown.byte == ' ' and not shown.is_code }
 
+pub spec fn space_count(content: [Inline]) -> Int {
+  seen_in(content).count(shown => can_end_line(shown))
+}
+
+pub spec fn break_count(content: [Inline]) -> Int { content.sum(inline => breaks_in_one(inline)) }
+
+pub spec fn breaks_in_one(inline: Inline) -> Int {
+  match inline {
+    :text(_) | :code(_) => 0
+    :bold(span) | :italic(span) => break_count(span.content)
+    :link(link) => break_count(link.content)
+    :line_break => 1
+  }
+}
+
 // One sentence has its mark at `stop`, spaces begin at `spaces`, and the next begins at `word`.
 pub spec fn divides(seen: [Seen], stop: Int, spaces: Int, word: Int) -> Bool {
   0 <= stop < spaces < word < seen.size

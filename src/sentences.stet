@@ -46,6 +46,7 @@ fn is_gap(seen: [Seen], at: Size) -> Bool {
 pub fn gaps(content: [Inline]) -> List<Bool> {
   spec all_seen = prose.seen_in(content)
   claim result == prose.gaps_before(all_seen, all_seen.size)
+  claim result.size == prose.space_count(content)
 
   var seen = List<Seen>()
   add_seen(edit seen, content)

@@ -19,6 +19,9 @@ pub fn write(page: Page, width: Int, by_sentence: Bool = false) -> Text {
   claim succeeds == faults.in_page(page).is_empty()
   claim if fails Inexpressible(e) { obstacles.as_faults(e.obstacles) == faults.in_page(page) }
 
+  // Every paragraph is split into sentences if that's asked for, and otherwise none is.
+  claim before inlines.paragraph_runs(_, splits) { splits == by_sentence }
+
   found = obstacles.find(page)
   if not found.is_empty() { fail Inexpressible { obstacles: found } }
 
@@ -32,6 +35,7 @@ fn block_lines(
   in_item: Bool = false,
 ) -> List<Text> {
   proved require spellable.all_blocks(blocks)
+  claim before inlines.paragraph_runs(_, splits) { splits == by_sentence }
 
   var lines = List<Text>(), is_alternate = false
   for at, block in blocks {
@@ -72,6 +76,10 @@ fn paragraph_lines(content: [Inline], width: Int, by_sentence: Bool) -> List<Tex
   proved require spellable.all_content(content)
   claim every line in result { paragraphs.is_line(line) }
 
+  // Each run is wrapped by itself, so it starts a line.
+  spec runs = inlines.paragraph_runs(content, by_sentence)
+  claim result == runs.flat_map(words => wrap.lines(words, width))
+
   inlines.paragraph_runs(content, by_sentence).flat_map(words => wrap.lines(words, width))
 }
 
@@ -87,6 +95,7 @@ fn literal_lines(literal: Str, previous: read Block?) -> List<Text> {
 
 fn list_lines(list: ItemList, is_alternate: Bool, width: Int, by_sentence: Bool) -> List<Text> {
   proved require spellable.all_items(list.items)
+  claim before inlines.paragraph_runs(_, splits) { splits == by_sentence }
 
   var lines = List<Text>()
   for at, item in list.items {
