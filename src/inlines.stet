@@ -129,7 +129,6 @@ fn Speller.add_text(edit self, text: Str, in_brackets: Bool) {
   var rest = text
   while not rest.is_empty() {
     invariant @has_passed(old self, spaces_in(text) - spaces_in(rest), 0)
-    invariant spaces_in(rest) <= spaces_in(text)
 
     after_spaces = rest.trim_start_chars(" ")
     @add_spaces(rest.size - after_spaces.size)

@@ -63,8 +63,4 @@ pub spec fn gaps_before(seen: [Seen], end: Int) -> List<Bool> {
 pub proof fn no_sentence_is_missed(seen: [Seen], stop: Int, spaces: Int, word: Int) {
   require divides(seen, stop, spaces, word), any at in spaces..word { can_end_line(seen[at]) }
   claim any at in spaces..word { can_end_line(seen[at]) and is_gap(seen, at) }
-
-  if seen[..word].find_last_where(shown => can_end_line(shown)) is some(last) {
-    prove is_gap(seen, last)
-  }
 }
