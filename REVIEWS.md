@@ -47,3 +47,41 @@ Each of these was seen, and none breaks a rule as it's written.
 - Pages of 100,000 links, breaks, paragraphs or tabs, which took 6 s at most, and literal blocks of
   1,060 MB, which took 68 s at most. A 210 KB paragraph inside 120 lists took 61 s and was written,
   with "too slow" for the old writer.
+
+## 2027-01-07, a second review, at 1b23c0a
+No new bug was found. The one above is still open, and its last case lost the original again.
+
+### For the owner to decide
+Each of these was seen, and none clearly breaks a rule as it's written.
+- `--repair` can fill in a broken link. If in/b.json is a link to out/a.json, which doesn't exist yet,
+  `tmp/main in in/out --repair` creates that file, and then reads it as b.json. So in/out/b.json is a
+  copy of the repaired a.json, counted as "unchanged". A second run then refuses to save a.json.
+- A private article (mode 600) gets a page and a repaired copy that anyone can read (644, by the
+  usual umask).
+- An article named a.JSON, or one in a subfolder, is skipped with no message. With only those, the
+  run says "Of 0 pages" and exits with 0. But a Mac's hidden ._a.json is read, and makes it exit with 1.
+- With `--sentences`, steps that are numbered within a paragraph are parted from their numbers.
+  "Do this: 1. Open it. 2. Save it." becomes `Do this: 1.`, `Open it.`, `[=2.=]` and `Save it.`
+- A run of spaces is never wrapped, though NOTES.md doesn't list it among the things that may be
+  wider. At width 24, "Name", 40 spaces and "Value" give a line of 48 characters.
+- Messages can take far more memory than the article. A 14 MB literal block of tabs and CRLFs gave
+  4 million messages, and took 1.7 GB. Running out would end the run for the later pages too.
+
+### What else was tried, and held
+- Small cases in full, where the first review drew at random: 381,903 paragraphs and headings, made of
+  up to four markup characters or four inlines, and 40,685 arrangements of up to five blocks and list
+  items. All were written at widths 1 and 72, byte for byte as by the build from before `--sentences`
+  (545ca03), and at width 5 with that option.
+- `--repair` on 160,870 blocks with short mixes of white space, against a new model of its ticket. The
+  articles and the list of repairs matched exactly. A second repair changed nothing, and an ordinary
+  run wrote them all.
+- Missing fields, fields on a break, escaped names, numbers of the wrong kind, UTF-16 and Latin-1.
+  Each was read rightly or refused with a message. So were articles with `type` as the last field,
+  and with lists and spans mixed to the depth limit and one past it.
+- Options in any order, the largest width, odd folder names, an empty environment, a json.py in the
+  current folder, and six more spellings of a link to a file in OUT, with the two folders named in
+  seven ways.
+- An article cut short or deleted during a run, OUT removed, four kinds of signal, and a kill or a
+  file size limit during a save. No file was left half saved, and no process was left running.
+- 20,000 articles with 64 open files allowed (12 s), 20 MB of prose with `--sentences` (35 s), and
+  1,060 MB of Cyrillic (58 s and about 11 GB of memory), which is three times that in Python's answer.
