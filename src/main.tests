@@ -418,3 +418,51 @@ test "--sentences leaves literal blocks, refusals and repairs as they are" with 
     }
   })
 }
+
+test "a second repair keeps a file that was edited, and saves the others" with scenarios {
+  with_no_articles(() => {
+    write_article("in/a.json", [literal("a\tb")])
+    write_article("in/b.json", [literal("c\td")])
+    write_file("fixed/a.json", article("Open  daily."))
+    for _ in 0..2 {
+      expect run_command("in fixed --repair") == CommandResult {
+        exit_code: 1,
+        stdout: """
+          b.json: blocks[0].text: tabs expanded
+          Of 2 articles: 0 unchanged, 1 repaired, 1 not saved.
+
+          """,
+        stderr: "a.json: can't be saved: a different a.json is already in OUT\n",
+      }
+    }
+
+    expect run_command("fixed help") == CommandResult {
+      stdout: """
+        page  old writer            new writer
+        a     damaged at blocks[0]  intact
+        b     intact                intact
+
+        Of 2 pages, the old writer gets 1 through intact, and the new writer 2.
+
+        """,
+    }
+
+    expect read_file("fixed/a.json") == article("Open  daily.")
+  })
+}
+
+test "a file that's already in OUT counts as saved only if it has the very bytes" with scenarios {
+  with_no_articles(() => {
+    hello = article("Hello.")
+    near = each(hello + "\n", hello.first_bytes(hello.size - 1), article("Hello!"), "")
+    for path in ["in/kept.json", "fixed/kept.json", "in/near.json"] { write_file(path, hello) }
+    write_file("fixed/near.json", near)
+    expect run_command("in fixed --repair") == CommandResult {
+      exit_code: 1,
+      stdout: "Of 2 articles: 1 unchanged, 0 repaired, 1 not saved.\n",
+      stderr: "near.json: can't be saved: a different near.json is already in OUT\n",
+    }
+
+    expect read_file("fixed/near.json") == near
+  })
+}
