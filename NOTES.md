@@ -15,6 +15,7 @@ None.
 9. Every change is listed, and an article that an ordinary run would write isn't changed.
 10. With `--sentences`, every sentence of a paragraph starts its own line.
 11. Without `--sentences`, every page is written byte for byte as it was before that option.
+12. `--repair` never changes a file that was there before it ran.
 
 ## Other rules
 - Only the files directly in ARTICLES whose names end in .json are read, in order of name.
@@ -37,13 +38,15 @@ None.
   a new Python process. A crash also leaves a trace on standard error. But if the runtime's helper
   that starts Python is killed, the run ends with exit code 101.
 - `--repair` makes only the six repairs in README.md, and an ordinary run makes none. It follows the
-  rules above for reading and saving files.
+  rules above for reading and saving files, except that it replaces none.
 - In a repair, a character is a code point, and white space is what the old parser takes for it, such
   as a no-break space. A text that a repair empties stays, and an empty text counts as an inline.
 - A heading of level 4 to 6 has its white space joined as a heading, before it's made bold.
 - Making a heading bold nests its content one deeper, and repairs can make a file larger. An article
   that would then be over one of the JSON reader's limits isn't saved, and is reported as unreadable.
 - An article whose file can't be saved counts as not saved, and its repairs aren't listed.
+- `--repair` only mentions a different file in OUT if nothing else keeps the article from being saved.
+  A link in OUT never counts as the saved article, whatever it leads to.
 - `--repair` never saves over a file in OUT that an article is a link to, since that's an original.
 - Only an ordinary space separates sentences. A no-break space is part of a word.
 - Where several spaces separate two sentences, one becomes the end of the line, and the others are

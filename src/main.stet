@@ -149,7 +149,7 @@ fn repair_folder(articles: Path, out: Path) -> List<RepairRow> {
   claim never uses files except [files.read, io.make_folders, repair_file.repair]
 
   // No file that's already there is changed, since none of these calls can replace or remove one.
-  claim never uses files except [files.read, io.make_folders, io.save_new]
+  claim never uses files except [files.read, io.make_folders, io.save_new, io.sync, io.sync_parent]
 
   // Each article gets a row, in order, whatever became of those before it.
   claim if fails { repair_file.repair never called }

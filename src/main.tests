@@ -283,10 +283,9 @@ test "repairing into ARTICLES itself, or with a bad folder, exits with 2" with s
   })
 }
 
-test "whatever fails, a repaired article's file is the old one or the new one" with scenarios {
+test "whatever fails, a repaired article's file is missing or whole" with scenarios {
   with_tool(() => {
     write_file("in/hours.json", article(`a\tb`))
-    write_file("fixed/hours.json", article("Closed"))
     check_all_or_nothing("in fixed --repair")
   })
 }

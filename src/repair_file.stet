@@ -1,6 +1,8 @@
 // Turns one article's file into a repaired copy of it.
+import file_details
 import io
 import json
+import system
 import ./convert { Problem }
 import ./faults
 import ./nesting
@@ -13,13 +15,13 @@ pub type Outcome = saved(List<Change>) | not_saved(List<Problem>)
 
 pub fn repair(article: Path, output: Path) -> Outcome {
   // It changes no file but its output, and says truly whether it saved that.
-  claim never uses files except [files.read, io.save]
-  claim before io.save(to, _, _) { to == output }
-  claim (result is :saved(_)) == (io.save returned _)
+  claim never uses files except [files.read, save_once]
+  claim before save_once(to, _) { to == output }
+  claim (result is :saved(_)) == (save_once returned _)
 
   // What's saved can be read, has no faults, and has the substance of the article's own file.
-  claim before io.save(_, saved, _) { saved.size <= json.max_size }
-  claim before io.save(_, saved, _) {
+  claim before save_once(_, saved) { saved.size <= json.max_size }
+  claim before save_once(_, saved) {
     any io.read(from, _) returned source {
       from == article
         and any Page.from_json(given) returned original {
@@ -35,11 +37,11 @@ pub fn repair(article: Path, output: Path) -> Outcome {
 
   // An article with no faults is copied byte for byte, and so is any that has no repair listed.
   claim after convert.decode(source) returned page {
-    if faults.in_page(page).is_empty() { io.save(output, source, _) called }
+    if faults.in_page(page).is_empty() { save_once(output, source) called }
   }
 
   claim if result is :saved([]) {
-    any io.read(_, _) returned source { io.save(_, source, _) returned _ }
+    any io.read(_, _) returned source { save_once(_, source) returned _ }
   }
 
   // The caller is given all the repairs, or else all the obstacles that remain.
@@ -51,9 +53,9 @@ pub fn repair(article: Path, output: Path) -> Outcome {
     }
   }
 
-  // If none remains, it's saved, unless its JSON or the disk fails.
+  // If none remains, it's saved, unless its JSON or that save fails.
   claim after repairs.apply(_) returned repaired {
-    not repaired.remaining.is_empty() or encode failed _ or io.save called
+    not repaired.remaining.is_empty() or encode failed _ or save_once called
   }
 
   source = convert.read_source(article) catch problem { return :not_saved([problem]) }
@@ -69,8 +71,43 @@ pub fn repair(article: Path, output: Path) -> Outcome {
   }
 
   if not problems.is_empty() { return :not_saved(problems) }
-  io.save(output, contents) catch e { return :not_saved([:unsaved(e.unquoted())]) }
+  save_once(output, contents) catch e { return :not_saved([:unsaved(why_unsaved(output, e))]) }
   :saved(repaired.changes)
+}
+
+fn why_unsaved(output: Path, error: io.Error) -> Text {
+  if error.reason is not :exists { return error.unquoted() }
+  name = output.name() else panic("an article's file has a name")
+  "a different {system.decode_file_name(name.bytes)} is already in OUT"
+}
+
+// Never replaces a file, since that may be an original, or have been edited by hand. Fails with
+// :exists if the one that's there has other bytes.
+fn save_once(output: Path, contents: [u8]) {
+  claim never uses files except [files.read, io.save_new, io.sync, io.sync_parent]
+  claim before io.save_new(to, saved, _) { to == output and saved == contents }
+
+  // It succeeds if it made the file, and otherwise only if it found just these bytes there.
+  claim io.save_new called and if io.save_new returned _ { succeeds }
+  claim if succeeds and not (io.save_new returned _) {
+    any io.read(from, _) returned found { from == output and found == contents }
+  }
+
+  io.save_new(output, contents) catch io.Error { reason: :exists, .. } {
+    earlier = file_details.metadata(output, follow: false) else fail io.error(output, :changed)
+    match earlier.kind {
+      :file => if earlier.size != contents.size or io.read(output) != contents {
+        fail io.error(output, :exists)
+      }
+      :folder => fail io.error(output, :is_folder)
+      :link => fail io.error(output, :denied)
+      else => fail io.error(output, :not_file)
+    }
+
+    // The run that saved it may have been stopped before it reached the disk.
+    io.sync(output)
+    io.sync_parent(output)
+  }
 }
 
 // Fails if an ordinary run couldn't read the result, since repairs can make a page deeper or

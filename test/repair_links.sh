@@ -29,12 +29,25 @@ done
 
 for out in in/fixed fixed; do
   repair alias "$out" 1
-  test "$(grep -c "json: can't be saved: " errors)" = 4
+  test "$(grep -c "json: can't be saved: " errors)" = 5
+  grep -qx "hard.json: can't be saved: a different hard.json is already in OUT" errors
   diff - report <<'END'
-hard.json: blocks[0].text: tabs expanded
 uses-shared.json: blocks[0].text: tabs expanded
-Of 6 articles: 0 unchanged, 2 repaired, 4 not saved.
+Of 6 articles: 0 unchanged, 1 repaired, 5 not saved.
 END
 done
 
 repair in elsewhere 0
+
+# Only a plain file can count as already saved, even if a link leads to the right bytes.
+mv elsewhere/own.json elsewhere/copy
+ln -s copy elsewhere/own.json
+rm elsewhere/shared.json elsewhere/soft.json
+mkdir elsewhere/shared.json
+mkfifo elsewhere/soft.json
+repair in elsewhere 1
+diff - errors <<'END'
+own.json: can't be saved: elsewhere/own.json: access is denied
+shared.json: can't be saved: elsewhere/shared.json: it's a folder
+soft.json: can't be saved: elsewhere/soft.json: it's a pipe, a socket or a device that can't be used here
+END
