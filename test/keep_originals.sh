@@ -34,3 +34,39 @@ keeps() {
 keeps ../fixed/a.json fixed
 keeps ../in/fixed/a.json in/fixed
 keeps "$PWD/alias/fixed/a.json" in/fixed
+
+is_linked="a.json: can't be saved: an article is a link to that file in OUT"
+
+# An ordinary run doesn't save a page over an article.
+link_to a.help
+printf '%s' '{"blocks": [{"type": "literal", "text": "a"}]}' > in/a.json
+printf '%s' "$only" > in/a.help
+run in in
+test "$(cat in/b.json)" = "$only"
+test "$(cat errors)" = "$is_linked"
+grep -q "only copy" in/b.help
+diff - report <<'END'
+page  old writer  new writer
+a     intact      not written
+b     intact      intact
+
+Of 2 pages, the old writer gets 2 through intact, and the new writer 1.
+END
+
+# --repair doesn't fill in a broken link.
+link_to out/a.json
+run in in/out --repair
+test -z "$(ls -A in/out)"
+test "$(cat report)" = "Of 2 articles: 0 unchanged, 0 repaired, 2 not saved."
+diff - errors <<END
+$is_linked
+b.json: can't be read: in/b.json: no such file or folder
+END
+
+# An article's own problems are still reported, in either kind of run.
+link_to a.help
+run in in
+grep -q "^a.json: blocks.0..text, line 1, character 2: " errors
+link_to out/b.json
+run in in/out --repair
+test "$(cat errors)" = "b.json: can't be read: in/b.json: no such file or folder"
