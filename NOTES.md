@@ -16,6 +16,7 @@ None.
 10. With `--sentences`, every sentence of a paragraph starts its own line.
 11. Without `--sentences`, every page is written byte for byte as it was before that option.
 12. `--repair` never changes a file that was there before it ran.
+13. No run saves a file that an article links to within ARTICLES, whether or not it exists yet.
 
 ## Other rules
 - Only the files directly in ARTICLES whose names end in .json are read, in order of name.
@@ -47,7 +48,8 @@ None.
 - An article whose file can't be saved counts as not saved, and its repairs aren't listed.
 - `--repair` only mentions a different file in OUT if nothing else keeps the article from being saved.
   A link in OUT never counts as the saved article, whatever it leads to.
-- `--repair` never saves over a file in OUT that an article is a link to, since that's an original.
+- An article whose file in OUT is linked to (rule 13) is still read, so its own problems are reported
+  first, and the old writer is tried. But `--repair` reports only the link if that file exists.
 - Only an ordinary space separates sentences. A no-break space is part of a word.
 - Where several spaces separate two sentences, one becomes the end of the line, and the others are
   still written, as in `[= =]Next`. A sentence that begins like a marker has it quoted: `[=-=] Next`.

@@ -3,6 +3,7 @@ import io
 import json
 import ./faults
 import ./legacy { Outcome }
+import ./links
 import ./obstacles { Obstacle }
 import ./page { Page, was_decoded }
 import ./writer
@@ -21,7 +22,16 @@ pub data Conversion {
 
 spec fn is_brief(limit: Duration?) -> Bool { limit is some(time) and time <= 30s }
 
-pub fn convert(article: Path, output: Path, width: Int, by_sentence: Bool = false) -> Conversion {
+// `is_linked` says that an article is a link to `output`.
+pub fn convert(
+  article: Path,
+  output: Path,
+  width: Int,
+  by_sentence: Bool = false,
+  is_linked: Bool = false,
+) -> Conversion {
+  claim if is_linked { io.save never called }
+
   // A page has no problem exactly when it was saved.
   claim (result.problem is none) == (io.save returned _)
 
@@ -63,7 +73,7 @@ pub fn convert(article: Path, output: Path, width: Int, by_sentence: Bool = fals
 
   page = read_article(article) catch problem { return Conversion { old_writer: none, problem } }
   old_writer = legacy.try_old_writer(page, width)
-  publish(page, output, width, by_sentence) catch problem {
+  publish(page, output, width, by_sentence, is_linked) catch problem {
     return Conversion { old_writer, problem }
   }
 
@@ -88,7 +98,13 @@ pub fn decode(source: [u8]) -> Page {
   Page.from_json(source) catch e { fail Problem.unreadable("{e}") }
 }
 
-fn publish(page: Page, output: Path, width: Int, by_sentence: Bool = false) {
+fn publish(
+  page: Page,
+  output: Path,
+  width: Int,
+  by_sentence: Bool = false,
+  is_linked: Bool = false,
+) {
   // The claims below are about io.save, so there's no other way to change or remove a file.
   claim never uses files except [io.save]
 
@@ -112,6 +128,7 @@ fn publish(page: Page, output: Path, width: Int, by_sentence: Bool = false) {
   claim if fails :inexpressible(found) { obstacles.as_faults(found) == faults.in_page(page) }
 
   claim succeeds == (io.save returned _)
+  claim if is_linked { io.save never called }
 
   // No page is refused for being slow to check.
   claim before legacy.Helpmark.parse(_, limit) { limit is none }
@@ -124,5 +141,6 @@ fn publish(page: Page, output: Path, width: Int, by_sentence: Bool = false) {
   outcome = legacy.read_back(page, markup)
   if outcome is not :intact { fail Problem.not_read_back(outcome) }
 
+  if is_linked { fail Problem.unsaved(links.refusal) }
   io.save(output, markup) catch e { fail Problem.unsaved(e.unquoted()) }
 }

@@ -6,10 +6,10 @@
 must only panic explicitly
 
 import cli
-import file_details
 import io
 import printf
 import ./convert
+import ./links
 import ./repair_file
 import ./report { RepairRow, Row }
 
@@ -46,7 +46,7 @@ spec fn article_names(names: [Text]) -> List<List<u8>> {
 
 // The row holds what came of converting its own article to its own file.
 spec fn was_converted(row: Row, articles: Path, out: Path, width: Int, by_sentence: Bool) -> Bool {
-  any convert.convert(from, to, columns, splits) returned conversion {
+  any convert.convert(from, to, columns, splits, _) returned conversion {
     from == article_path(articles, row.page)
       and to == output_path(out, row.page)
       and columns == width
@@ -80,8 +80,17 @@ fn convert_folder(articles: Path, out: Path, width: Width, by_sentence: Bool) ->
     every row in result { was_converted(row, articles, out, width, by_sentence) }
   }
 
+  // A page is held back exactly when an article was found to link to its file.
+  claim before convert.convert(_, to, _, _, is_linked) {
+    any links.originals_in(into, from, _) returned originals {
+      into == out and from == articles and any page: Text {
+        to == output_path(out, page) and is_linked == originals.has(output_name(page))
+      }
+    }
+  }
+
   // Whatever kept a page from being written is passed on to the user.
-  claim after convert.convert(_, _, _, _) returned conversion {
+  claim after convert.convert(_, _, _, _, _) returned conversion {
     if conversion.problem is some(problem) {
       any complain(_, messages) returned _ { messages == report.messages(problem) }
     }
@@ -90,14 +99,21 @@ fn convert_folder(articles: Path, out: Path, width: Width, by_sentence: Bool) ->
   file_names = io.list_names(articles)
   io.make_folders(out)
   earlier_files = Set.of(io.list_names(out))
+  originals = links.originals_in(out, articles, file_names.filter(name => name.ends_with(".json")))
 
   var rows = List<Row>()
   for at, file_name in file_names {
     invariant rows.map(row => row.page.bytes + ".json") == article_names(file_names[..at])
 
     page = file_name.strip_suffix(".json") else continue
-    conversion =
-      convert.convert(article_path(articles, page), output_path(out, page), width, by_sentence)
+    is_linked = originals.has(output_name(page))
+    conversion = convert.convert(
+      article_path(articles, page),
+      output_path(out, page),
+      width,
+      by_sentence,
+      is_linked,
+    )
     if conversion.problem is some(problem) {
       complain(file_name, report.messages(problem))
       if problem is not :unsaved(_) { mention_earlier(file_name, output_name(page), earlier_files) }
@@ -110,7 +126,7 @@ fn convert_folder(articles: Path, out: Path, width: Width, by_sentence: Bool) ->
 }
 
 spec fn was_repaired(row: RepairRow, articles: Path, out: Path) -> Bool {
-  any repair_file.repair(from, to) returned outcome {
+  any repair_file.repair(from, to, _) returned outcome {
     from == file_in(articles, row.file_name)
       and to == file_in(out, row.file_name)
       and outcome == row.outcome
@@ -123,25 +139,6 @@ type SameFolder {}
 
 SameFolder is Shown {
   fn text(self) -> LogLine { "ARTICLES and OUT are the same folder" }
-}
-
-// Returns the names of the files in OUT that are originals, because an article is a link to them.
-// That can happen when OUT is inside ARTICLES.
-fn originals_in(out: Path, articles: Path, file_names: [Text]) -> Set<Text> {
-  var originals = Set<Text>()
-  for file_name in file_names {
-    // A link that can't be followed can't be read either, and is reported then.
-    target = file_details.resolve_inside_text(articles, file_name, :follow) catch _ { continue }
-    (folder, last) = target.cut_last('/')
-    name = last else continue
-
-    // If there's no telling, it's safer to leave the file alone.
-    is_elsewhere =
-      articles.inside(folder) is some(path) and not (io.is_same_file(path, out) catch _ { true })
-    if not is_elsewhere { originals.add(name) }
-  }
-
-  originals
 }
 
 // Fails only if one of the two folders can't be used, or they're the same.
@@ -160,10 +157,19 @@ fn repair_folder(articles: Path, out: Path) -> List<RepairRow> {
   }
 
   // An article is saved only to its own name in OUT, once the folders are known to differ.
-  claim before repair_file.repair(_, _) { io.is_same_file(articles, out) returned false }
-  claim before repair_file.repair(from, to) {
+  claim before repair_file.repair(_, _, _) { io.is_same_file(articles, out) returned false }
+  claim before repair_file.repair(from, to, _) {
     any io.list_names(_) returned names {
       any name in names { from == file_in(articles, name) and to == file_in(out, name) }
+    }
+  }
+
+  // It's held back exactly when an article was found to link to that file.
+  claim before repair_file.repair(_, to, is_linked) {
+    any links.originals_in(into, from, names) returned originals {
+      into == out and from == articles and any name in names {
+        to == file_in(out, name) and is_linked == originals.has(name)
+      }
     }
   }
 
@@ -172,12 +178,12 @@ fn repair_folder(articles: Path, out: Path) -> List<RepairRow> {
     every row in result {
       was_repaired(row, articles, out)
         or (row.outcome is :not_saved(_)
-          and any originals_in(_, _, _) returned originals { originals.has(row.file_name) })
+          and any links.originals_in(_, _, _) returned originals { originals.has(row.file_name) })
     }
   }
 
   // Whatever kept an article from being saved is passed on to the user.
-  claim after repair_file.repair(_, _) returned :not_saved(problems) {
+  claim after repair_file.repair(_, _, _) returned :not_saved(problems) {
     any complain(_, messages) returned _ { messages == problems.flat_map(report.messages) }
   }
 
@@ -185,14 +191,16 @@ fn repair_folder(articles: Path, out: Path) -> List<RepairRow> {
   io.make_folders(out)
   if io.is_same_file(articles, out) { fail SameFolder {} }
   earlier_files = Set.of(io.list_names(out))
-  originals = originals_in(out, articles, file_names)
+  originals = links.originals_in(out, articles, file_names)
 
   var rows = List<RepairRow>()
   for file_name in file_names {
-    outcome: repair_file.Outcome = if originals.has(file_name) {
-      :not_saved([:unsaved("an article is a link to that file in OUT")])
+    // An original that's in OUT mustn't be reported as an earlier run's file.
+    is_linked = originals.has(file_name)
+    outcome: repair_file.Outcome = if is_linked and earlier_files.has(file_name) {
+      :not_saved([:unsaved(links.refusal)])
     } else {
-      repair_file.repair(file_in(articles, file_name), file_in(out, file_name))
+      repair_file.repair(file_in(articles, file_name), file_in(out, file_name), is_linked)
     }
 
     if outcome is :not_saved(problems) {

@@ -5,6 +5,7 @@ import json
 import system
 import ./convert { Problem }
 import ./faults
+import ./links
 import ./nesting
 import ./page { Page, was_decoded }
 import ./repairs { Change }
@@ -13,10 +14,11 @@ import ./substance
 // An article that was saved with no changes is a copy of the original's bytes.
 pub type Outcome = saved(List<Change>) | not_saved(List<Problem>)
 
-pub fn repair(article: Path, output: Path) -> Outcome {
+// `is_linked` says that an article is a link to `output`.
+pub fn repair(article: Path, output: Path, is_linked: Bool = false) -> Outcome {
   // It changes no file but its output, and says truly whether it saved that.
   claim never uses files except [files.read, save_once]
-  claim before save_once(to, _) { to == output }
+  claim before save_once(to, _) { to == output and not is_linked }
   claim (result is :saved(_)) == (save_once returned _)
 
   // What's saved can be read, has no faults, and has the substance of the article's own file.
@@ -37,7 +39,7 @@ pub fn repair(article: Path, output: Path) -> Outcome {
 
   // An article with no faults is copied byte for byte, and so is any that has no repair listed.
   claim after convert.decode(source) returned page {
-    if faults.in_page(page).is_empty() { save_once(output, source) called }
+    if faults.in_page(page).is_empty() and not is_linked { save_once(output, source) called }
   }
 
   claim if result is :saved([]) {
@@ -53,9 +55,9 @@ pub fn repair(article: Path, output: Path) -> Outcome {
     }
   }
 
-  // If none remains, it's saved, unless its JSON or that save fails.
+  // If none remains, it's saved, unless an article links there, or its JSON or that save fails.
   claim after repairs.apply(_) returned repaired {
-    not repaired.remaining.is_empty() or encode failed _ or save_once called
+    not repaired.remaining.is_empty() or is_linked or encode failed _ or save_once called
   }
 
   source = convert.read_source(article) catch problem { return :not_saved([problem]) }
@@ -71,6 +73,7 @@ pub fn repair(article: Path, output: Path) -> Outcome {
   }
 
   if not problems.is_empty() { return :not_saved(problems) }
+  if is_linked { return :not_saved([:unsaved(links.refusal)]) }
   save_once(output, contents) catch e { return :not_saved([:unsaved(why_unsaved(output, e))]) }
   :saved(repaired.changes)
 }

@@ -74,6 +74,7 @@ top = os.getcwd()
 ordinary = [(out, ".help") for out in FOLDERS]
 repairs = [(out, ".json", "--repair") for out in FOLDERS[1:]]
 for number, (articles, run) in enumerate(itertools.product(["in", "alias"] * 2, ordinary + repairs)):
-    os.mkdir(f"{top}/{number}")
-    os.chdir(f"{top}/{number}")
+    here = f"{top}/{number}/{articles}"  # So an absolute link has that name in it twice.
+    os.makedirs(here)
+    os.chdir(here)
     audit(articles, *run)
