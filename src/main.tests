@@ -465,3 +465,65 @@ test "a file that's already in OUT counts as saved only if it has the very bytes
     expect read_file("fixed/near.json") == near
   })
 }
+
+test "._ names are skipped, and .json in capitals is an unreadable article" with scenarios {
+  with_no_articles(() => {
+    for name in ["._hours.json", "._Setup.JSON", "notes.txt"] {
+      write_file("in/{name}", "Mac OS X")
+    }
+
+    write_file("in/.htaccess.json", article("Deny all."))
+    write_file("in/Setup.JSON", article("Plug it in."))
+    write_file("in/hours.json", article("Open daily."))
+    write_file("in/zoom.Json", article("Pinch."))
+    stderr = """
+      Setup.JSON: can't be read: its name has to end in .json, in small letters
+      zoom.Json: can't be read: its name has to end in .json, in small letters
+
+      """
+
+    expect run_command("in help") == CommandResult {
+      exit_code: 1,
+      stdout: """
+        page       old writer  new writer
+        .htaccess  intact      intact
+        Setup      not tried   not written
+        hours      intact      intact
+        zoom       not tried   not written
+
+        Of 4 pages, the old writer gets 2 through intact, and the new writer 2.
+
+        """,
+      stderr,
+    }
+
+    expect run_command("in fixed --repair") == CommandResult {
+      exit_code: 1,
+      stdout: "Of 4 articles: 2 unchanged, 0 repaired, 2 not saved.\n",
+      stderr,
+    }
+
+    for path in ["help/Setup.help", "fixed/Setup.JSON", "fixed/Setup.json"] {
+      expect read_file(path) is none
+    }
+  })
+}
+
+test "a Mac's ._ file doesn't fail a run, which still replaces its pages" with scenarios {
+  with_no_articles(() => {
+    write_file("in/._hours.json", "Mac OS X")
+    write_file("in/hours.json", article("Open daily."))
+    write_file("help/hours.help", "Closed.\n")
+    expect run_command("in help") == CommandResult {
+      stdout: """
+        page   old writer  new writer
+        hours  intact      intact
+
+        Of 1 page, the old writer gets 1 through intact, and the new writer 1.
+
+        """,
+    }
+
+    expect read_file("help/hours.help") == "Open daily.\n"
+  })
+}
