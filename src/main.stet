@@ -40,8 +40,19 @@ fn mention_earlier(file_name: Str, output: Str, earlier_files: Set<Text>) {
   if earlier_files.has(output) { complain(file_name, ["an earlier {output} is still there"]) }
 }
 
+// The files that the report has to count.
+spec fn is_due(name: [u8]) -> Bool {
+  not name.starts_with("._")
+    and name.size >= 5
+    and name[name.size - 5] == '.'
+    and name[name.size - 4] is 'j' | 'J'
+    and name[name.size - 3] is 's' | 'S'
+    and name[name.size - 2] is 'o' | 'O'
+    and name[name.size - 1] is 'n' | 'N'
+}
+
 spec fn article_names(names: [Text]) -> List<List<u8>> {
-  names.filter(name => name.ends_with(".json")).map(name => name.bytes)
+  names.filter(name => is_due(name.bytes)).map(name => name.bytes)
 }
 
 // The row holds what came of converting its own article to its own file.
