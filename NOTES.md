@@ -17,9 +17,13 @@ None.
 11. Without `--sentences`, every page is written byte for byte as it was before that option.
 12. `--repair` never changes a file that was there before it ran.
 13. No run saves a file that an article links to within ARTICLES, whether or not it exists yet.
+14. Apart from names that begin with `._`, every file directly in ARTICLES that ends in .json, in any
+    capitals, is counted in the report.
 
 ## Other rules
-- Only the files directly in ARTICLES whose names end in .json are read, in order of name.
+- Articles are taken in order of name, byte by byte, so capitals come first.
+- A name such as Setup.JSON is like any other unreadable article: rule 13 covers its link, its earlier
+  file is mentioned, and it has its own row even if there's a Setup.json too.
 - A link that leads out of ARTICLES is reported as unreadable, and no page is saved through a link.
 - An article with an unknown field or type is refused, since skipping it could lose content.
 - An article can nest lists and spans 126 deep in all, and has to be smaller than 1 GiB. Those are

@@ -55,10 +55,18 @@ spec fn article_names(names: [Text]) -> List<List<u8>> {
   names.filter(name => is_due(name.bytes)).map(name => name.bytes)
 }
 
+fn is_article(file_name: Str) -> Bool {
+  claim result == is_due(file_name.bytes)
+
+  not file_name.starts_with("._") and file_name.bytes.last_items(5).equals_no_case_ascii(".json")
+}
+
+const misnamed = convert.Problem.unreadable("its name has to end in .json, in small letters")
+
 // The row holds what came of converting its own article to its own file.
 spec fn was_converted(row: Row, articles: Path, out: Path, width: Int, by_sentence: Bool) -> Bool {
   any convert.convert(from, to, columns, splits, _) returned conversion {
-    from == article_path(articles, row.page)
+    from == file_in(articles, row.file_name)
       and to == output_path(out, row.page)
       and columns == width
       and splits == by_sentence
@@ -66,11 +74,7 @@ spec fn was_converted(row: Row, articles: Path, out: Path, width: Int, by_senten
   }
 }
 
-fn article_path(articles: Path, page: Str) -> Path {
-  name = "{page}.json"
-  "{articles}/{name}"
-}
-
+fn file_in(folder: Path, name: Str) -> Path { "{folder}/{name}" }
 fn output_name(page: Str) -> Text { "{page}.help" }
 fn output_path(out: Path, page: Str) -> Path { "{out}/{output_name(page)}" }
 
@@ -83,12 +87,19 @@ fn convert_folder(articles: Path, out: Path, width: Width, by_sentence: Bool) ->
   claim if fails { convert.convert never called }
   claim if succeeds {
     any io.list_names(folder) returned names {
-      folder == articles and result.map(row => row.page.bytes + ".json") == article_names(names)
+      folder == articles and result.map(row => row.file_name.bytes) == article_names(names)
     }
   }
 
   claim if succeeds {
-    every row in result { was_converted(row, articles, out, width, by_sentence) }
+    every row in result {
+      if row.file_name.ends_with(".json") {
+        row.page.bytes + ".json" == row.file_name.bytes
+          and was_converted(row, articles, out, width, by_sentence)
+      } else {
+        row.conversion.problem == misnamed
+      }
+    }
   }
 
   // A page is held back exactly when an article was found to link to its file.
@@ -107,30 +118,28 @@ fn convert_folder(articles: Path, out: Path, width: Width, by_sentence: Bool) ->
     }
   }
 
-  file_names = io.list_names(articles)
+  file_names = io.list_names(articles).filter(is_article)
   io.make_folders(out)
   earlier_files = Set.of(io.list_names(out))
-  originals = links.originals_in(out, articles, file_names.filter(name => name.ends_with(".json")))
+  originals = links.originals_in(out, articles, file_names)
 
   var rows = List<Row>()
-  for at, file_name in file_names {
-    invariant rows.map(row => row.page.bytes + ".json") == article_names(file_names[..at])
-
-    page = file_name.strip_suffix(".json") else continue
+  for file_name in file_names {
+    page = file_name.first_bytes(file_name.size - ".json".size)
     is_linked = originals.has(output_name(page))
-    conversion = convert.convert(
-      article_path(articles, page),
-      output_path(out, page),
-      width,
-      by_sentence,
-      is_linked,
-    )
+    conversion = if file_name.ends_with(".json") {
+      article = file_in(articles, file_name)
+      convert.convert(article, output_path(out, page), width, by_sentence, is_linked)
+    } else {
+      convert.Conversion { old_writer: none, problem: misnamed }
+    }
+
     if conversion.problem is some(problem) {
       complain(file_name, report.messages(problem))
       if problem is not :unsaved(_) { mention_earlier(file_name, output_name(page), earlier_files) }
     }
 
-    rows.push(Row { page, conversion })
+    rows.push(Row { file_name, page, conversion })
   }
 
   rows
@@ -143,8 +152,6 @@ spec fn was_repaired(row: RepairRow, articles: Path, out: Path) -> Bool {
       and outcome == row.outcome
   }
 }
-
-fn file_in(folder: Path, name: Str) -> Path { "{folder}/{name}" }
 
 type SameFolder {}
 
@@ -184,12 +191,17 @@ fn repair_folder(articles: Path, out: Path) -> List<RepairRow> {
     }
   }
 
-  // A row holds what came of repairing its article, unless that would have replaced an original.
+  // A row holds what came of repairing its article, unless that's misnamed or would have replaced
+  // an original.
   claim if succeeds {
     every row in result {
-      was_repaired(row, articles, out)
-        or (row.outcome is :not_saved(_)
-          and any links.originals_in(_, _, _) returned originals { originals.has(row.file_name) })
+      if row.file_name.ends_with(".json") {
+        was_repaired(row, articles, out)
+          or (row.outcome is :not_saved(_)
+            and any links.originals_in(_, _, _) returned originals { originals.has(row.file_name) })
+      } else {
+        row.outcome is :not_saved([problem]) and problem == misnamed
+      }
     }
   }
 
@@ -198,7 +210,7 @@ fn repair_folder(articles: Path, out: Path) -> List<RepairRow> {
     any complain(_, messages) returned _ { messages == problems.flat_map(report.messages) }
   }
 
-  file_names = io.list_names(articles).filter(name => name.ends_with(".json"))
+  file_names = io.list_names(articles).filter(is_article)
   io.make_folders(out)
   if io.is_same_file(articles, out) { fail SameFolder {} }
   earlier_files = Set.of(io.list_names(out))
@@ -206,9 +218,11 @@ fn repair_folder(articles: Path, out: Path) -> List<RepairRow> {
 
   var rows = List<RepairRow>()
   for file_name in file_names {
-    // An original that's in OUT mustn't be reported as an earlier run's file.
     is_linked = originals.has(file_name)
-    outcome: repair_file.Outcome = if is_linked and earlier_files.has(file_name) {
+    outcome: repair_file.Outcome = if not file_name.ends_with(".json") {
+      :not_saved([misnamed])
+    } else if is_linked and earlier_files.has(file_name) {
+      // This comes first, so that an original is never reported as an earlier run's file.
       :not_saved([:unsaved(links.refusal)])
     } else {
       repair_file.repair(file_in(articles, file_name), file_in(out, file_name), is_linked)

@@ -5,7 +5,7 @@ import ./convert { Conversion, Problem }
 import ./legacy { Outcome }
 import ./repair_file
 
-pub data Row { page: Text, conversion: Conversion }
+pub data Row { file_name: Text, page: Text, conversion: Conversion }
 
 // A table of how each page fared with each writer, and then the totals.
 pub fn comparison(rows: [Row]) -> Text {

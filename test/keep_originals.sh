@@ -70,3 +70,10 @@ grep -q "^a.json: blocks.0..text, line 1, character 2: " errors
 link_to out/b.json
 run in in/out --repair
 test "$(cat errors)" = "b.json: can't be read: in/b.json: no such file or folder"
+
+# An article's link is guarded even if its name makes it unreadable.
+link_to a.help
+printf '%s' "$only" | tee in/a.json > in/a.help
+mv in/b.json in/b.JSON
+run in in
+test "$(cat in/b.JSON)" = "$only"
