@@ -527,3 +527,39 @@ test "a Mac's ._ file doesn't fail a run, which still replaces its pages" with s
     expect read_file("help/hours.help") == "Open daily.\n"
   })
 }
+
+test "half a surrogate pair, or a byte that isn't UTF-8, is reported with its place"
+    with scenarios {
+  with_no_articles(() => {
+    write_file(
+      "in/cut.json",
+      `{"blocks": [{"type": "paragraph", "content": [{"type": "text", "text": `
+        + `"Café \ud83d\ude00 \\ud83d"}]}, {"type": "literal", "text": "Thanks \ud83d"}]}`,
+    )
+    write_file("in/latin.json", concat([
+      `{"blocks": [{"type": "literal", "text": "Caf`,
+      [0xe9],
+      `"}]}`,
+    ]))
+    stderr = """
+      cut.json: can't be read: has half of a surrogate pair at byte 140
+      latin.json: can't be read: must be JSON in UTF-8 at byte 44
+
+      """
+
+    expect run_command("in help") == CommandResult {
+      exit_code: 1,
+      stdout: """
+        page   old writer  new writer
+        cut    not tried   not written
+        latin  not tried   not written
+
+        Of 2 pages, the old writer gets 0 through intact, and the new writer 0.
+
+        """,
+      stderr,
+    }
+
+    expect run_command("in fixed --repair").stderr == stderr
+  })
+}
