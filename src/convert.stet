@@ -95,7 +95,19 @@ pub fn read_source(article: Path) -> List<u8> {
 }
 
 pub fn decode(source: [u8]) -> Page {
-  Page.from_json(source) catch e { fail Problem.unreadable("{e}") }
+  Page.from_json(source) catch e { fail Problem.unreadable(located(e, source)) }
+}
+
+// The JSON reader gives no location for these two, and only its words tell them from the others.
+fn located(error: json.Error, source: [u8]) -> Text {
+  reason = "{error.reason}"
+  offset: Int? = match reason {
+    "has half of a surrogate pair" => error.offset
+    "must be JSON in UTF-8" => source.find_invalid_utf8()
+    else => none
+  }
+
+  if offset is some(at) { "{reason} at byte {at}" } else { "{error}" }
 }
 
 fn publish(
