@@ -33,7 +33,8 @@ None.
 - OUT is created if it's missing. A page's file is replaced whole, and no file is ever removed. So a
   refused page keeps its earlier file, and a message says that it's there.
 - The width is 72 unless it's given, counts characters, and includes the indent. Headings, literal
-  blocks, code spans, link targets and single words are never broken, so they may be wider.
+  blocks, code spans, link targets, single words and runs of spaces are never broken, so they may be
+  wider.
 - The old writer's markup is judged but never saved. Its column says "failed" if the old module
   raised an exception or crashed, or the result nested too deeply, and "not tried" for an unreadable
   article. It says "too slow" if the old writer, or the parser on its markup, was stopped after 30

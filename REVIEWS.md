@@ -1,4 +1,7 @@
 # Reviews
+The bug below has since been fixed, and the owner has settled every question. README.md and NOTES.md
+say what holds today.
+
 ## 2027-01-07, at f807942
 One bug was found, and it loses data.
 
