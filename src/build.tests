@@ -1,6 +1,8 @@
-// Short ways for tests to build pages.
+// Short ways for tests to build pages, and the JSON of their articles.
+import json
 import ./page { Block, Heading, Inline, ItemList, Level, Link, Page, Span, Verbatim }
 
+pub fn article(blocks: [Block]) -> Text { json.encode_deep(page_of(blocks)) }
 pub fn page_of(blocks: [Block]) -> Page { Page { blocks } }
 pub fn heading(level: Level, content: [Inline]) -> Block { :heading(Heading { level, content }) }
 pub fn paragraph(content: [Inline]) -> Block { :paragraph(Span { content }) }

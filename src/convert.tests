@@ -2,19 +2,12 @@ import codec
 import glue
 import sim
 import system { FakeDisk }
-
-fn article(words: Str) -> List<u8> {
-  concat([
-    `{"blocks": [{"type": "paragraph", "content": [{"type": "text", "text": "`,
-    words,
-    `"}]}]}`,
-  ])
-}
+import ./build { article, prose }
 
 fn articles() -> FakeDisk {
   var disk = FakeDisk.new()
-  disk.files["dash"] = article("- a")
-  disk.files["tab"] = article(`a\tb`)
+  disk.files["dash"] = article([prose("- a")]).into_bytes()
+  disk.files["tab"] = article([prose("a\tb")]).into_bytes()
   disk
 }
 

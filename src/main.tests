@@ -1,35 +1,27 @@
 // These tests run the real main on a simulated machine, with the real Python module.
 import glue
-import json
 import server/scenarios {
   CommandResult, check_all_or_nothing, check_concurrent, read_file, run_command, start_command,
   write_file,
 }
 import ./build {
-  bold, bullets, code, heading, link, literal, page_of, paragraph, prose, steps, text,
+  article, bold, bullets, code, heading, link, literal, paragraph, prose, steps, text,
 }
 import ./legacy
 import ./obstacles
-import ./page { Block }
 
-fn article(words: Str) -> Text {
-  `{"blocks": [{"type": "paragraph", "content": [{"type": "text", "text": "` + words + `"}]}]}`
-}
+// The old writer damages this article at a width of 14.
+const hours: Text = article([prose("Open from nine - five")])
 
-// The machine starts with one article, which the old writer damages at a width of 14.
+// The machine starts with no articles, but with a file in ARTICLES that every run has to ignore.
 fn with_tool(scene: fn()) {
-  hours = article("Open from nine - five")
-  scenarios.run(
-    main,
-    autostart: false,
-    files: [("in/hours.json", hours), ("in/notes.txt", "")],
-    scene,
-  )
+  scenarios.run(main, autostart: false, files: [("in/notes.txt", "")], scene)
 }
 
 test "each page is written, and the two writers are compared" with scenarios {
   with_tool(() => {
-    write_file("in/plain.json", article("Hello"))
+    write_file("in/hours.json", hours)
+    write_file("in/plain.json", article([prose("Hello")]))
     expect run_command("in out --width 14") == CommandResult {
       stdout: """
         page   old writer            new writer
@@ -48,7 +40,8 @@ test "each page is written, and the two writers are compared" with scenarios {
 
 test "bad pages are reported and not written, and the others still are" with scenarios {
   with_tool(() => {
-    write_file("in/a.json", article(`a\tb\n`))
+    write_file("in/hours.json", hours)
+    write_file("in/a.json", article([prose("a\tb\n")]))
     write_file("in/b.json", `{"blocks": [{"type": "heading", "level": 1}]}`)
     expect run_command("in out") == CommandResult {
       exit_code: 1,
@@ -76,8 +69,9 @@ test "bad pages are reported and not written, and the others still are" with sce
 
 test "a refused page keeps its earlier file, and the user is told" with scenarios {
   with_tool(() => {
+    write_file("in/hours.json", hours)
     expect run_command("in out").exit_code == 0
-    write_file("in/hours.json", article(`\t`))
+    write_file("in/hours.json", article([prose("\t")]))
     expect run_command("in out").stderr
       .ends_with("hours.json: an earlier hours.help is still there\n")
     expect read_file("out/hours.help") == "Open from nine - five\n"
@@ -86,8 +80,9 @@ test "a refused page keeps its earlier file, and the user is told" with scenario
 
 test "a page that can't be saved doesn't stop the next" with scenarios {
   with_tool(() => {
+    write_file("in/hours.json", hours)
     write_file("out/hours.help/in-the-way", "")
-    write_file("in/plain.json", article("Hello"))
+    write_file("in/plain.json", article([prose("Hello")]))
     result = run_command("in out")
     expect result.exit_code == 1 and result.stderr.starts_with("hours.json: can't be saved: ")
     expect result.stdout.contains("hours  intact      not written\n")
@@ -97,7 +92,7 @@ test "a page that can't be saved doesn't stop the next" with scenarios {
 
 test "a page that overwhelms the old module is still written" with scenarios {
   with_tool(() => {
-    write_file("in/hours.json", article("[b:".repeat(5000)))
+    write_file("in/hours.json", article([prose("[b:".repeat(5000))]))
     result = run_command("in out")
     expect result.exit_code == 0 and result.stdout.contains("hours  failed      intact\n")
   })
@@ -105,6 +100,7 @@ test "a page that overwhelms the old module is still written" with scenarios {
 
 test "a page is still written if the old writer raises an exception" with scenarios {
   with_tool(() => {
+    write_file("in/hours.json", hours)
     legacy.Helpmark.write.answer_next(:failed(glue.LibraryError { message: "no" }))
     result = run_command("in out")
     expect result.exit_code == 0 and result.stdout.contains("hours  failed      intact\n")
@@ -113,6 +109,7 @@ test "a page is still written if the old writer raises an exception" with scenar
 
 test "a bad command line or folder exits with 2" with scenarios {
   with_tool(() => {
+    write_file("in/hours.json", hours)
     expect run_command("missing out")
       == CommandResult { exit_code: 2, stderr: "helpwriter: \"missing\": no such file or folder\n" }
     expect run_command("in in/notes.txt").exit_code == 2
@@ -122,17 +119,22 @@ test "a bad command line or folder exits with 2" with scenarios {
 
 test "whatever fails, a page's file is the old one or the new one" with scenarios {
   with_tool(() => {
+    write_file("in/hours.json", hours)
     write_file("out/hours.help", "Closed\n")
     check_all_or_nothing("in out")
   })
 }
 
 test "two runs at once act as if one ran after the other" with scenarios {
-  with_tool(() => check_concurrent("in out", "in out --width 14"))
+  with_tool(() => {
+    write_file("in/hours.json", hours)
+    check_concurrent("in out", "in out --width 14")
+  })
 }
 
 test "a report that can't be printed exits with 3, and the pages are still written" with scenarios {
   with_tool(() => {
+    write_file("in/hours.json", hours)
     process = start_command("in out")
     process.close_output()
     expect process.wait_for_exit(1m) == 3
@@ -140,20 +142,17 @@ test "a report that can't be printed exits with 3, and the pages are still writt
   })
 }
 
-fn write_article(path: Str, blocks: [Block]) { write_file(path, json.encode_deep(page_of(blocks))) }
-
 test "articles are repaired, an ordinary run writes them, and they need no more" with scenarios {
   with_tool(() => {
-    hours =
-      "\u{feff} " + json.encode_deep(page_of([heading(1, [text("Hours")]), prose("Open  daily.")]))
-    write_file("in/hours.json", hours)
-    write_article("in/proxy.json", [
+    unbroken = "\u{feff} " + article([heading(1, [text("Hours")]), prose("Open  daily.")])
+    write_file("in/hours.json", unbroken)
+    write_file("in/proxy.json", article([
       heading(1, [text("Set up the proxy")]),
       prose("\n  Open the settings file\n  and add these lines.\n"),
       literal("[proxy]\r\n\thost = a\r\n\tport = 80\r\n\tuser = b\r\n"),
       heading(4, [text("On Windows")]),
       prose("Restart."),
-    ])
+    ]))
     original = read_file("in/proxy.json")
 
     expect run_command("in fixed --repair" + each("", " --width 1")) == CommandResult {
@@ -167,7 +166,7 @@ test "articles are repaired, an ordinary run writes them, and they need no more"
         """,
     }
 
-    expect read_file("fixed/hours.json") == hours and read_file("in/proxy.json") == original
+    expect read_file("fixed/hours.json") == unbroken and read_file("in/proxy.json") == original
     expect read_file("fixed/notes.txt") is none and read_file("fixed/hours.help") is none
     expect run_command("fixed help") == CommandResult {
       stdout: """
@@ -188,10 +187,10 @@ test "articles are repaired, an ordinary run writes them, and they need no more"
 
 test "every kind of repair is listed by its name" with scenarios {
   with_tool(() => {
-    write_article("in/hours.json", [
+    write_file("in/hours.json", article([
       bullets([]),
       bullets([[heading(5, [text("Step\tone")]), literal("\r\{\{\{x\r}}}\r\t\r")]]),
-    ])
+    ]))
     expect run_command("in fixed --repair") == CommandResult {
       stdout: """
         hours.json: blocks[0]: empty list removed
@@ -209,15 +208,21 @@ test "every kind of repair is listed by its name" with scenarios {
 
 test "an article that would still be refused isn't saved, and the others are" with scenarios {
   with_tool(() => {
+    write_file("in/hours.json", hours)
     write_file("in/broken.json", `{"blocks": [`)
-    write_article("in/clash.json", [literal("}}}"), bullets([]), bullets([]), literal("a\r}}}")])
-    write_article("in/freed.json", [prose("Close it:"), bullets([]), literal("}}}")])
-    write_article("in/target.json", [
+    write_file("in/clash.json", article([
+      literal("}}}"),
+      bullets([]),
+      bullets([]),
+      literal("a\r}}}"),
+    ]))
+    write_file("in/freed.json", article([prose("Close it:"), bullets([]), literal("}}}")]))
+    write_file("in/target.json", article([
       bullets([]),
       heading(6, [text("More")]),
       paragraph([link("sign\tin", [text("Sign in")])]),
-    ])
-    write_article("in/zoom\n.json", [literal("a\tb")])
+    ]))
+    write_file("in/zoom\n.json", article([literal("a\tb")]))
 
     result = run_command("in fixed --repair")
     expect result.exit_code == 1 and result.stdout == """
@@ -239,10 +244,10 @@ test "an article that would still be refused isn't saved, and the others are" wi
 test "an article that can't be repaired keeps its earlier file, and the user is told"
     with scenarios {
   with_tool(() => {
-    write_article("in/hours.json", [
+    write_file("in/hours.json", article([
       paragraph([code("`a}\t"), text("\n")]),
       paragraph([code("`b}}\n")]),
-    ])
+    ]))
     write_file("fixed/hours.json", `{"blocks": []}`)
     expect run_command("in fixed --repair") == CommandResult {
       exit_code: 1,
@@ -260,7 +265,8 @@ test "an article that can't be repaired keeps its earlier file, and the user is 
 
 test "repairs that can't be saved aren't listed, and don't stop the next article" with scenarios {
   with_tool(() => {
-    write_file("in/a.json", article(`a\tb`))
+    write_file("in/hours.json", hours)
+    write_file("in/a.json", article([prose("a\tb")]))
     write_file("fixed/a.json/in-the-way", "")
     result = run_command("in fixed --repair")
     expect result.exit_code == 1
@@ -271,13 +277,13 @@ test "repairs that can't be saved aren't listed, and don't stop the next article
 
 test "repairing into ARTICLES itself, or with a bad folder, exits with 2" with scenarios {
   with_tool(() => {
-    write_file("in/hours.json", article(`a\tb`))
+    write_file("in/hours.json", article([prose("a\tb")]))
     expect run_command("in {each("in", "./in/", "in/.", "in/../in")} --repair") == CommandResult {
       exit_code: 2,
       stderr: "helpwriter: ARTICLES and OUT are the same folder\n",
     }
 
-    expect read_file("in/hours.json") == article(`a\tb`)
+    expect read_file("in/hours.json") == article([prose("a\tb")])
     expect run_command("missing out --repair") == run_command("missing out")
     expect run_command("in in/notes.txt --repair").exit_code == 2
   })
@@ -285,20 +291,22 @@ test "repairing into ARTICLES itself, or with a bad folder, exits with 2" with s
 
 test "whatever fails, a repaired article's file is missing or whole" with scenarios {
   with_tool(() => {
-    write_file("in/hours.json", article(`a\tb`))
+    write_file("in/hours.json", article([prose("a\tb")]))
     check_all_or_nothing("in fixed --repair")
   })
 }
 
 test "two repairs at once act as if one ran after the other" with scenarios {
   with_tool(() => {
-    write_file("other/hours.json", article(`a\tb`))
+    write_file("in/hours.json", hours)
+    write_file("other/hours.json", article([prose("a\tb")]))
     check_concurrent("in fixed --repair", "other fixed --repair")
   })
 }
 
 test "repairs that can't be printed exit with 3, and the articles are still saved" with scenarios {
   with_tool(() => {
+    write_file("in/hours.json", hours)
     process = start_command("in fixed --repair")
     process.close_output()
     expect process.wait_for_exit(1m) == 3
@@ -306,14 +314,12 @@ test "repairs that can't be printed exit with 3, and the articles are still save
   })
 }
 
-fn with_no_articles(scene: fn()) { scenarios.run(main, autostart: false, scene) }
-
 test "each sentence starts a line with --sentences, and only then" with scenarios {
-  with_no_articles(() => {
-    write_article("in/reset.json", [
+  with_tool(() => {
+    write_file("in/reset.json", article([
       heading(1, [text("Locked out? Read this")]),
       prose(`Open Settings. Does it say "Locked?" Wait, e.g. an hour. Version 2.1 is faster!`),
-    ])
+    ]))
     intact = CommandResult {
       stdout: """
         page   old writer  new writer
@@ -347,7 +353,7 @@ test "each sentence starts a line with --sentences, and only then" with scenario
 }
 
 test "sentences are found in lists, bold and labels but not in code, and wrapped" with scenarios {
-  with_no_articles(() => {
+  with_tool(() => {
     step = paragraph([
       bold([text("Careful.")]),
       text(" Run "),
@@ -356,7 +362,7 @@ test "sentences are found in lists, bold and labels but not in code, and wrapped
       link("faq", [text("Stuck? Ask")]),
       text("."),
     ])
-    write_article("in/steps.json", [steps([[step]])])
+    write_file("in/steps.json", article([steps([[step]])]))
     expect run_command("in help --sentences --width 24") == CommandResult {
       stdout: """
         page   old writer  new writer
@@ -379,12 +385,12 @@ test "sentences are found in lists, bold and labels but not in code, and wrapped
 }
 
 test "--sentences leaves literal blocks, refusals and repairs as they are" with scenarios {
-  with_no_articles(() => {
-    write_article("in/make.json", [prose("Copy it. Run make."), literal("all:\n\tcc a.c")])
-    write_article("in/sample.json", [
+  with_tool(() => {
+    write_file("in/make.json", article([prose("Copy it. Run make."), literal("all:\n\tcc a.c")]))
+    write_file("in/sample.json", article([
       prose("Paste this. Then save."),
       literal("Done. Press Enter.\nBye! Now"),
-    ])
+    ]))
     expect run_command("in help --sentences") == CommandResult {
       exit_code: 1,
       stdout: """
@@ -419,10 +425,10 @@ test "--sentences leaves literal blocks, refusals and repairs as they are" with 
 }
 
 test "a second repair keeps a file that was edited, and saves the others" with scenarios {
-  with_no_articles(() => {
-    write_article("in/a.json", [literal("a\tb")])
-    write_article("in/b.json", [literal("c\td")])
-    write_file("fixed/a.json", article("Open  daily."))
+  with_tool(() => {
+    write_file("in/a.json", article([literal("a\tb")]))
+    write_file("in/b.json", article([literal("c\td")]))
+    write_file("fixed/a.json", article([prose("Open  daily.")]))
     for _ in 0..2 {
       expect run_command("in fixed --repair") == CommandResult {
         exit_code: 1,
@@ -446,14 +452,14 @@ test "a second repair keeps a file that was edited, and saves the others" with s
         """,
     }
 
-    expect read_file("fixed/a.json") == article("Open  daily.")
+    expect read_file("fixed/a.json") == article([prose("Open  daily.")])
   })
 }
 
 test "a file that's already in OUT counts as saved only if it has the very bytes" with scenarios {
-  with_no_articles(() => {
-    hello = article("Hello.")
-    near = each(hello + "\n", hello.first_bytes(hello.size - 1), article("Hello!"), "")
+  with_tool(() => {
+    hello = article([prose("Hello.")])
+    near = each(hello + "\n", hello.first_bytes(hello.size - 1), article([prose("Hello!")]), "")
     for path in ["in/kept.json", "fixed/kept.json", "in/near.json"] { write_file(path, hello) }
     write_file("fixed/near.json", near)
     expect run_command("in fixed --repair") == CommandResult {
@@ -467,15 +473,15 @@ test "a file that's already in OUT counts as saved only if it has the very bytes
 }
 
 test "._ names are skipped, and .json in capitals is an unreadable article" with scenarios {
-  with_no_articles(() => {
+  with_tool(() => {
     for name in ["._hours.json", "._Setup.JSON", "notes.txt"] {
       write_file("in/{name}", "Mac OS X")
     }
 
-    write_file("in/.htaccess.json", article("Deny all."))
-    write_file("in/Setup.JSON", article("Plug it in."))
-    write_file("in/hours.json", article("Open daily."))
-    write_file("in/zoom.Json", article("Pinch."))
+    write_file("in/.htaccess.json", article([prose("Deny all.")]))
+    write_file("in/Setup.JSON", article([prose("Plug it in.")]))
+    write_file("in/hours.json", article([prose("Open daily.")]))
+    write_file("in/zoom.Json", article([prose("Pinch.")]))
     stderr = """
       Setup.JSON: can't be read: its name has to end in .json, in small letters
       zoom.Json: can't be read: its name has to end in .json, in small letters
@@ -510,9 +516,9 @@ test "._ names are skipped, and .json in capitals is an unreadable article" with
 }
 
 test "a Mac's ._ file doesn't fail a run, which still replaces its pages" with scenarios {
-  with_no_articles(() => {
+  with_tool(() => {
     write_file("in/._hours.json", "Mac OS X")
-    write_file("in/hours.json", article("Open daily."))
+    write_file("in/hours.json", article([prose("Open daily.")]))
     write_file("help/hours.help", "Closed.\n")
     expect run_command("in help") == CommandResult {
       stdout: """
@@ -530,7 +536,7 @@ test "a Mac's ._ file doesn't fail a run, which still replaces its pages" with s
 
 test "half a surrogate pair, or a byte that isn't UTF-8, is reported with its place"
     with scenarios {
-  with_no_articles(() => {
+  with_tool(() => {
     write_file(
       "in/cut.json",
       `{"blocks": [{"type": "paragraph", "content": [{"type": "text", "text": `

@@ -1,11 +1,11 @@
 import system { FakeDisk }
-import ./build { bold, bullets, code, heading, page_of, paragraph, text }
+import ./build { article, bold, bullets, code, heading, page_of, paragraph, text }
 import ./page { Block, Inline }
 
 with Fs, Disk, FileInfo, FileControl = FakeDisk.new()
 
 fn repair_blocks(blocks: [Block]) -> Outcome {
-  io.save("in", json.encode_deep(page_of(blocks)))
+  io.save("in", article(blocks))
   repair("in", "out")
 }
 
