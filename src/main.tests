@@ -38,6 +38,34 @@ test "each page is written, and the two writers are compared" with scenarios {
   })
 }
 
+test "a later run replaces a page, at its own width" with scenarios {
+  with_tool(() => {
+    write_file("in/hours.json", hours)
+    expect run_command("in help -w 14") == CommandResult {
+      stdout: """
+        page   old writer            new writer
+        hours  damaged at blocks[0]  intact
+
+        Of 1 page, the old writer gets 0 through intact, and the new writer 1.
+
+        """,
+    }
+
+    expect read_file("help/hours.help") == "Open from\nnine - five\n"
+    expect run_command("in help") == CommandResult {
+      stdout: """
+        page   old writer  new writer
+        hours  intact      intact
+
+        Of 1 page, the old writer gets 1 through intact, and the new writer 1.
+
+        """,
+    }
+
+    expect read_file("help/hours.help") == "Open from nine - five\n"
+  })
+}
+
 test "bad pages are reported and not written, and the others still are" with scenarios {
   with_tool(() => {
     write_file("in/hours.json", hours)
@@ -78,6 +106,30 @@ test "a refused page keeps its earlier file, and the user is told" with scenario
   })
 }
 
+test "an earlier file is mentioned only for the refused page that has one" with scenarios {
+  with_tool(() => {
+    write_file("in/deep.json", article([prose("Fine."), heading(4, [text("Details")])]))
+    write_file("in/table.json", `{"blocks": [{"type": "table", "rows": []}]}`)
+    write_file("in/zoom.json", article([prose("Pinch.")]))
+    write_file("help/deep.help", "Earlier.\n")
+    result = run_command("in help")
+    expect result.exit_code == 1 and result.stdout == """
+      page   old writer            new writer
+      deep   damaged at blocks[1]  not written
+      table  not tried             not written
+      zoom   intact                intact
+
+      Of 3 pages, the old writer gets 1 through intact, and the new writer 1.
+
+      """
+    expect result.stderr.lines() is [deep, earlier, unknown]
+      and deep == "deep.json: blocks[1].level: headings have only three levels"
+      and earlier == "deep.json: an earlier deep.help is still there"
+      and unknown.starts_with(`table.json: can't be read: "blocks[0].type": `)
+    expect read_file("help/deep.help") == "Earlier.\n" and read_file("help/table.help") is none
+  })
+}
+
 test "a page that can't be saved doesn't stop the next" with scenarios {
   with_tool(() => {
     write_file("in/hours.json", hours)
@@ -113,7 +165,8 @@ test "a bad command line or folder exits with 2" with scenarios {
     expect run_command("missing out")
       == CommandResult { exit_code: 2, stderr: "helpwriter: \"missing\": no such file or folder\n" }
     expect run_command("in in/notes.txt").exit_code == 2
-    expect run_command("in out --width 0").exit_code == 2
+    narrow = run_command("in out --width 0")
+    expect narrow.exit_code == 2 and narrow.stdout == "" and narrow.stderr.contains("at least 1")
   })
 }
 
@@ -272,6 +325,23 @@ test "repairs that can't be saved aren't listed, and don't stop the next article
     expect result.exit_code == 1
     expect result.stdout == "Of 2 articles: 1 unchanged, 0 repaired, 1 not saved.\n"
     expect result.stderr.lines() is [line] and line.starts_with("a.json: can't be saved: ")
+  })
+}
+
+test "OUT may be inside ARTICLES, and a folder there is in the way of one repair" with scenarios {
+  with_tool(() => {
+    write_file("in/a.json", article([literal("a\tb")]))
+    write_file("in/b.json", article([literal("c\r\nd")]))
+    write_file("in/fixed/a.json/in-the-way", "x")
+    expect run_command("in in/fixed --repair") == CommandResult {
+      exit_code: 1,
+      stdout: """
+        b.json: blocks[0].text: line endings changed to LF
+        Of 2 articles: 0 unchanged, 1 repaired, 1 not saved.
+
+        """,
+      stderr: "a.json: can't be saved: in/fixed/a.json: it's a folder\n",
+    }
   })
 }
 
@@ -511,6 +581,42 @@ test "._ names are skipped, and .json in capitals is an unreadable article" with
 
     for path in ["help/Setup.help", "fixed/Setup.JSON", "fixed/Setup.json"] {
       expect read_file(path) is none
+    }
+  })
+}
+
+test "Setup.JSON and Setup.json each have a row, and OUT may be ARTICLES" with scenarios {
+  with_tool(() => {
+    write_file("in/Setup.JSON", article([prose("Capitals.")]))
+    write_file("in/Setup.json", article([prose("Small.")]))
+    expect run_command("in in") == CommandResult {
+      exit_code: 1,
+      stdout: """
+        page   old writer  new writer
+        Setup  not tried   not written
+        Setup  intact      intact
+
+        Of 2 pages, the old writer gets 1 through intact, and the new writer 1.
+
+        """,
+      stderr: "Setup.JSON: can't be read: its name has to end in .json, in small letters\n",
+    }
+
+    expect read_file("in/Setup.help") == "Small.\n"
+  })
+}
+
+test "other files, and articles in subfolders, aren't read" with scenarios {
+  with_tool(() => {
+    write_file("in/notes.txt", "Not an article.\n")
+    write_file("in/drafts/new.json", article([prose("Soon.")]))
+    expect run_command("in help") == CommandResult {
+      stdout: """
+        page  old writer  new writer
+
+        Of 0 pages, the old writer gets 0 through intact, and the new writer 0.
+
+        """,
     }
   })
 }
