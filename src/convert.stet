@@ -1,19 +1,13 @@
 // Turns one article's file into a help page's file.
 import io
-import json
+import ./article_files
 import ./faults
 import ./legacy { Outcome }
 import ./links
-import ./obstacles { Obstacle }
+import ./obstacles
 import ./page { Page, was_decoded }
+import ./problem { Problem }
 import ./writer
-
-// Why a page wasn't written.
-pub type Problem =
-  | unreadable(reason: Text)
-  | inexpressible(List<Obstacle>)
-  | not_read_back(Outcome)  // Only a bug in the writer leads here.
-  | unsaved(reason: Text)
 
 pub data Conversion {
   old_writer: Outcome?,  // This is none if the article couldn't be read.
@@ -86,28 +80,7 @@ fn read_article(article: Path) -> Page {
     any io.read(from, _) returned bytes { from == article and was_decoded(bytes, result) }
   }
 
-  decode(read_source(article))
-}
-
-pub fn read_source(article: Path) -> List<u8> {
-  // The JSON reader would refuse a larger file anyway, and it might not fit in memory.
-  io.read(article, max_bytes: json.max_size) catch e { fail Problem.unreadable(e.unquoted()) }
-}
-
-pub fn decode(source: [u8]) -> Page {
-  Page.from_json(source) catch e { fail Problem.unreadable(located(e, source)) }
-}
-
-// The JSON reader gives no location for these two, and only its words tell them from the others.
-fn located(error: json.Error, source: [u8]) -> Text {
-  reason = "{error.reason}"
-  offset: Int? = match reason {
-    "has half of a surrogate pair" => error.offset
-    "must be JSON in UTF-8" => source.find_invalid_utf8()
-    else => none
-  }
-
-  if offset is some(at) { "{reason} at byte {at}" } else { "{error}" }
+  article_files.decode(article_files.read_source(article))
 }
 
 fn publish(

@@ -10,6 +10,7 @@ import io
 import printf
 import ./convert
 import ./links
+import ./problem { Problem }
 import ./repair_file
 import ./report { RepairRow, Row }
 
@@ -61,7 +62,7 @@ fn is_article(file_name: Str) -> Bool {
   not file_name.starts_with("._") and file_name.bytes.last_items(5).equals_no_case_ascii(".json")
 }
 
-const misnamed = convert.Problem.unreadable("its name has to end in .json, in small letters")
+const misnamed = Problem.unreadable("its name has to end in .json, in small letters")
 
 // The row holds what came of converting its own article to its own file.
 spec fn was_converted(row: Row, articles: Path, out: Path, width: Int, by_sentence: Bool) -> Bool {

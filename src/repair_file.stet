@@ -3,11 +3,12 @@ import file_details
 import io
 import json
 import system
-import ./convert { Problem }
+import ./article_files
 import ./faults
 import ./links
 import ./nesting
 import ./page { Page, was_decoded }
+import ./problem { Problem }
 import ./repairs { Change }
 import ./substance
 
@@ -38,7 +39,7 @@ pub fn repair(article: Path, output: Path, is_linked: Bool = false) -> Outcome {
   }
 
   // An article with no faults is copied byte for byte, and so is any that has no repair listed.
-  claim after convert.decode(source) returned page {
+  claim after article_files.decode(source) returned page {
     if faults.in_page(page).is_empty() and not is_linked { save_once(output, source) called }
   }
 
@@ -60,8 +61,8 @@ pub fn repair(article: Path, output: Path, is_linked: Bool = false) -> Outcome {
     not repaired.remaining.is_empty() or is_linked or encode failed _ or save_once called
   }
 
-  source = convert.read_source(article) catch problem { return :not_saved([problem]) }
-  original = convert.decode(source) catch problem { return :not_saved([problem]) }
+  source = article_files.read_source(article) catch problem { return :not_saved([problem]) }
+  original = article_files.decode(source) catch problem { return :not_saved([problem]) }
   repaired = repairs.apply(original)
 
   var problems = List<Problem>()
@@ -127,7 +128,7 @@ fn encode(page: Page, original: Page, max_size: Int = json.max_size) -> List<u8>
   // People will look it over, but no article is refused just for its indentation.
   indented = json.pretty(compact) + "\n"
   contents = (if indented.size <= max_size { indented } else { compact }).into_bytes()
-  if convert.decode(contents) != page {
+  if article_files.decode(contents) != page {
     fail Problem.unsaved("its JSON changed it, which is a bug")
   }
 

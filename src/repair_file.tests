@@ -1,5 +1,6 @@
 import system { FakeDisk }
 import ./build { article, bold, bullets, code, heading, page_of, paragraph, text }
+import ./convert
 import ./page { Block, Inline }
 
 with Fs, Disk, FileInfo, FileControl = FakeDisk.new()

@@ -1,8 +1,9 @@
 // Words the results of a run for the person who started it.
 import printf
 import unicode
-import ./convert { Conversion, Problem }
+import ./convert { Conversion }
 import ./legacy { Outcome }
+import ./problem { Problem }
 import ./repair_file
 
 pub data Row { file_name: Text, page: Text, conversion: Conversion }

@@ -1,0 +1,9 @@
+import ./legacy { Outcome }
+import ./obstacles { Obstacle }
+
+// Why either kind of run saved no file for an article.
+pub type Problem =
+  | unreadable(reason: Text)
+  | inexpressible(List<Obstacle>)
+  | not_read_back(Outcome)  // Only a bug in the writer leads here.
+  | unsaved(reason: Text)
