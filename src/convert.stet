@@ -2,7 +2,7 @@
 import io
 import ./article_files
 import ./faults
-import ./legacy { Outcome }
+import ./legacy { Verdict }
 import ./links
 import ./obstacles
 import ./page { Page, was_decoded }
@@ -10,7 +10,7 @@ import ./problem { Problem }
 import ./writer
 
 pub data Conversion {
-  old_writer: Outcome?,  // This is none if the article couldn't be read.
+  old_writer: Verdict?,  // This is none if the article couldn't be read.
   problem: Problem?,
 }
 
@@ -56,7 +56,7 @@ pub fn convert(
     }
   }
 
-  claim every legacy.try_old_writer(_, _, _) returned outcome { result.old_writer == outcome }
+  claim every legacy.try_old_writer(_, _, _) returned verdict { result.old_writer == verdict }
   claim (result.old_writer is none) == (read_article failed _)
 
   // Python can't hold up the run with work that only the report needs.
@@ -123,8 +123,8 @@ fn publish(
   }
 
   // The writer only has its own idea of the old parser, so the real one gets the last word.
-  outcome = legacy.read_back(page, markup)
-  if outcome is not :intact { fail Problem.not_read_back(outcome) }
+  verdict = legacy.read_back(page, markup)
+  if verdict is not :intact { fail Problem.not_read_back(verdict) }
 
   if is_linked { fail Problem.unsaved(links.refusal) }
   io.save(output, markup) catch e { fail Problem.unsaved(e.unquoted()) }

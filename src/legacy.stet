@@ -54,7 +54,7 @@ pub fn write(page: Page, width: Int, limit: Duration? = none) -> Text {
 }
 
 // What becomes of a page on its way through the old parser.
-pub type Outcome = intact | damaged(first_block: Size) | too_slow | failed(reason: Text)
+pub type Verdict = intact | damaged(first_block: Size) | too_slow | failed(reason: Text)
 
 // The old parser was given this markup, and answered with the page's own text and structure.
 pub spec fn gave_back(page: Page, markup: [u8]) -> Bool {
@@ -64,7 +64,7 @@ pub spec fn gave_back(page: Page, markup: [u8]) -> Bool {
 }
 
 // Says whether the old parser reads `markup` as `page`.
-pub fn read_back(page: Page, markup: Str, limit: Duration? = none) -> Outcome {
+pub fn read_back(page: Page, markup: Str, limit: Duration? = none) -> Verdict {
   claim (result is :intact)
     == any parse(given) returned answer { given == markup and answer == page.tidied() }
   claim if result is :intact { gave_back(page, markup) }
@@ -89,11 +89,11 @@ pub spec fn survived_old_writer(page: Page, width: Int) -> Bool {
 
 // The old writer gets `limit`, and so does the parser. It can need hours for a long line of
 // brackets that the old writer left unclosed.
-pub fn try_old_writer(page: Page, width: Int, limit: Duration = 30s) -> Outcome {
+pub fn try_old_writer(page: Page, width: Int, limit: Duration = 30s) -> Verdict {
   claim if result is :intact { survived_old_writer(page, width) }
 
   // A page that Python gave back is never held against the old writer.
-  claim every read_back(_, _, _) returned outcome { result == outcome }
+  claim every read_back(_, _, _) returned verdict { result == verdict }
 
   markup = write(page, width, limit) catch e {
     return if e is TooSlow(_) { :too_slow } else { :failed("{e}") }

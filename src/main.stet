@@ -220,7 +220,7 @@ fn repair_folder(articles: Path, out: Path) -> List<RepairRow> {
   var rows = List<RepairRow>()
   for file_name in file_names {
     is_linked = originals.has(file_name)
-    outcome: repair_file.Outcome = if not file_name.ends_with(".json") {
+    outcome: repair_file.RepairOutcome = if not file_name.ends_with(".json") {
       :not_saved([misnamed])
     } else if is_linked and earlier_files.has(file_name) {
       // This comes first, so that an original is never reported as an earlier run's file.

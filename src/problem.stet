@@ -1,9 +1,9 @@
-import ./legacy { Outcome }
+import ./legacy { Verdict }
 import ./obstacles { Obstacle }
 
 // Why either kind of run saved no file for an article.
 pub type Problem =
   | unreadable(reason: Text)
   | inexpressible(List<Obstacle>)
-  | not_read_back(Outcome)  // Only a bug in the writer leads here.
+  | not_read_back(Verdict)  // Only a bug in the writer leads here.
   | unsaved(reason: Text)

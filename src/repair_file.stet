@@ -13,10 +13,10 @@ import ./repairs { Change }
 import ./substance
 
 // An article that was saved with no changes is a copy of the original's bytes.
-pub type Outcome = saved(List<Change>) | not_saved(List<Problem>)
+pub type RepairOutcome = saved(List<Change>) | not_saved(List<Problem>)
 
 // `is_linked` says that an article is a link to `output`.
-pub fn repair(article: Path, output: Path, is_linked: Bool = false) -> Outcome {
+pub fn repair(article: Path, output: Path, is_linked: Bool = false) -> RepairOutcome {
   // It changes no file but its output, and says truly whether it saved that.
   claim never uses files except [files.read, save_once]
   claim before save_once(to, _) { to == output and not is_linked }

@@ -5,7 +5,7 @@ import ./page { Block, Inline }
 
 with Fs, Disk, FileInfo, FileControl = FakeDisk.new()
 
-fn repair_blocks(blocks: [Block]) -> Outcome {
+fn repair_blocks(blocks: [Block]) -> RepairOutcome {
   io.save("in", article(blocks))
   repair("in", "out")
 }

@@ -2,9 +2,9 @@
 import printf
 import unicode
 import ./convert { Conversion }
-import ./legacy { Outcome }
+import ./legacy { Verdict }
 import ./problem { Problem }
-import ./repair_file
+import ./repair_file { RepairOutcome }
 
 pub data Row { file_name: Text, page: Text, conversion: Conversion }
 
@@ -54,10 +54,10 @@ fn totals(rows: [Row]) -> Text {
     + "and the new writer {new_count}.\n"
 }
 
-fn describe(outcome: Outcome) -> Text {
-  claim (result == "intact") == (outcome is :intact)
+fn describe(verdict: Verdict) -> Text {
+  claim (result == "intact") == (verdict is :intact)
 
-  match outcome {
+  match verdict {
     :intact => "intact"
     :damaged(at) => "damaged at blocks[{at}]"
     :too_slow => "too slow"
@@ -65,7 +65,7 @@ fn describe(outcome: Outcome) -> Text {
   }
 }
 
-pub data RepairRow { file_name: Text, outcome: repair_file.Outcome }
+pub data RepairRow { file_name: Text, outcome: RepairOutcome }
 
 // A line for each repair in the articles that were saved, and then the totals.
 pub fn repair_list(rows: [RepairRow]) -> Text {
@@ -99,7 +99,7 @@ pub fn messages(problem: Problem) -> List<Text> {
     :unreadable(reason) => ["can't be read: {reason}"]
     :inexpressible(found) => found.map(each => "{each.location}: {each.reason.message}")
     :not_read_back(:failed(reason)) => ["the old parser failed on the new markup: {reason}"]
-    :not_read_back(outcome) => ["the new markup came back {describe(outcome)}, which is a bug"]
+    :not_read_back(verdict) => ["the new markup came back {describe(verdict)}, which is a bug"]
     :unsaved(reason) => ["can't be saved: {reason}"]
   }
 }
