@@ -1,6 +1,7 @@
-// Short ways for tests to build pages, and the JSON of their articles.
+// Short ways for tests to build pages, the JSON of their articles, and layouts.
 import json
 import ./page { Block, Heading, Inline, ItemList, Level, Link, Page, Span, Verbatim }
+import ./writer { Layout }
 
 pub fn article(blocks: [Block]) -> Text { json.encode_deep(page_of(blocks)) }
 pub fn page_of(blocks: [Block]) -> Page { Page { blocks } }
@@ -16,3 +17,5 @@ pub fn code(words: Str) -> Inline { :code(Verbatim { text: words }) }
 pub fn bold(content: [Inline]) -> Inline { :bold(Span { content }) }
 pub fn italic(content: [Inline]) -> Inline { :italic(Span { content }) }
 pub fn link(target: Str, content: [Inline]) -> Inline { :link(Link { target, content }) }
+
+pub fn at_width(width: Int) -> Layout { Layout { width, by_sentence: false } }

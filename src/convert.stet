@@ -7,7 +7,7 @@ import ./links
 import ./obstacles
 import ./page { Page, was_decoded }
 import ./problem { Problem }
-import ./writer
+import ./writer { Layout }
 
 pub data Conversion {
   old_writer: Verdict?,  // This is none if the article couldn't be read.
@@ -17,13 +17,7 @@ pub data Conversion {
 spec fn is_brief(limit: Duration?) -> Bool { limit is some(time) and time <= 30s }
 
 // `is_linked` says that an article is a link to `output`.
-pub fn convert(
-  article: Path,
-  output: Path,
-  width: Int,
-  by_sentence: Bool = false,
-  is_linked: Bool = false,
-) -> Conversion {
+pub fn convert(article: Path, output: Path, layout: Layout, is_linked: Bool = false) -> Conversion {
   claim if is_linked { io.save never called }
 
   // A page has no problem exactly when it was saved.
@@ -37,9 +31,7 @@ pub fn convert(
 
   // That markup is just what the new writer made, in the layout that was asked for.
   claim before io.save(_, saved, _) {
-    any writer.write(_, columns, splits) returned markup {
-      columns == width and splits == by_sentence and markup.bytes == saved
-    }
+    any writer.write(_, used) returned markup { used == layout and markup.bytes == saved }
   }
 
   // An article's faults are all handed to the caller.
@@ -52,7 +44,7 @@ pub fn convert(
   // The old writer is judged by the same parser, on its own markup for this article.
   claim if result.old_writer is some(:intact) {
     any read_article(from) returned page {
-      from == article and legacy.survived_old_writer(page, width)
+      from == article and legacy.survived_old_writer(page, layout.width)
     }
   }
 
@@ -62,12 +54,12 @@ pub fn convert(
   // Python can't hold up the run with work that only the report needs.
   claim before legacy.Helpmark.write(_, _, limit) { is_brief(limit) }
   claim before legacy.Helpmark.parse(given, limit) {
-    is_brief(limit) or any writer.write(_, _, _) returned markup { markup == given }
+    is_brief(limit) or any writer.write(_, _) returned markup { markup == given }
   }
 
   page = read_article(article) catch problem { return Conversion { old_writer: none, problem } }
-  old_writer = legacy.try_old_writer(page, width)
-  publish(page, output, width, by_sentence, is_linked) catch problem {
+  old_writer = legacy.try_old_writer(page, layout.width)
+  publish(page, output, layout, is_linked) catch problem {
     return Conversion { old_writer, problem }
   }
 
@@ -83,13 +75,7 @@ fn read_article(article: Path) -> Page {
   article_files.decode(article_files.read_source(article))
 }
 
-fn publish(
-  page: Page,
-  output: Path,
-  width: Int,
-  by_sentence: Bool = false,
-  is_linked: Bool = false,
-) {
+fn publish(page: Page, output: Path, layout: Layout, is_linked: Bool = false) {
   // The claims below are about io.save, so there's no other way to change or remove a file.
   claim never uses files except [io.save]
 
@@ -118,9 +104,7 @@ fn publish(
   // No page is refused for being slow to check.
   claim before legacy.Helpmark.parse(_, limit) { limit is none }
 
-  markup = writer.write(page, width, by_sentence) catch e {
-    fail Problem.inexpressible(e.obstacles)
-  }
+  markup = writer.write(page, layout) catch e { fail Problem.inexpressible(e.obstacles) }
 
   // The writer only has its own idea of the old parser, so the real one gets the last word.
   verdict = legacy.read_back(page, markup)

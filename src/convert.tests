@@ -1,7 +1,7 @@
 import glue
 import sim
 import system { FakeDisk }
-import ./build { article, prose }
+import ./build { article, at_width, prose }
 
 fn articles() -> FakeDisk {
   var disk = FakeDisk.new()
@@ -13,21 +13,22 @@ fn articles() -> FakeDisk {
 with Fs, Disk, FileInfo, FileControl = articles()
 
 test "a page that the old writer damages is saved intact" {
-  expect convert("dash", "out", 72) == Conversion { old_writer: :damaged(0), problem: none }
+  expect convert("dash", "out", at_width(72))
+    == Conversion { old_writer: :damaged(0), problem: none }
   expect io.read_text("out") == "[=-=] a\n"
 }
 
 test "a page that's missing or can't be expressed isn't saved" {
-  expect convert("missing", "out", 72)
+  expect convert("missing", "out", at_width(72))
     is Conversion { old_writer: none, problem: some(:unreadable(_)) }
-  expect convert("tab", "out", 72).problem is some(:inexpressible([_]))
+  expect convert("tab", "out", at_width(72)).problem is some(:inexpressible([_]))
   expect not io.exists("out")
 }
 
 test "a page isn't saved if the parser reads it as anything else" {
   page = read_article("dash")
   legacy.Helpmark.parse.answer_next(each(:ok(`{"blocks": []}`), :ok("not a page"), :malformed))
-  expect publish(page, "out", 72) fails :not_read_back(_)
+  expect publish(page, "out", at_width(72)) fails :not_read_back(_)
   expect not io.exists("out")
 }
 
@@ -52,18 +53,19 @@ DyingWriter is legacy.Helpmark {
 test "if Python dies in the parser, only that page is lost" {
   sim.allow_panics(2)
   with legacy.Helpmark = DyingParser {} {
-    expect convert("dash", "out", 72)
+    expect convert("dash", "out", at_width(72))
       is Conversion { old_writer: some(:failed(_)), problem: some(:not_read_back(:failed(_))) }
   }
 
   expect not io.exists("out")
-  expect convert("dash", "out", 72).problem is none
+  expect convert("dash", "out", at_width(72)).problem is none
 }
 
 test "if Python dies in the old writer, the page is still written" {
   sim.allow_panics(1)
   with legacy.Helpmark = DyingWriter {} {
-    expect convert("dash", "out", 72) is Conversion { old_writer: some(:failed(_)), problem: none }
+    expect convert("dash", "out", at_width(72))
+      is Conversion { old_writer: some(:failed(_)), problem: none }
   }
 
   expect io.read_text("out") == "[=-=] a\n"
@@ -71,5 +73,6 @@ test "if Python dies in the old writer, the page is still written" {
 
 test "if the old writer raises an exception or gives no answer, the page is still written" {
   legacy.Helpmark.write.answer_next(each(:failed(glue.LibraryError { message: "no" }), :malformed))
-  expect convert("dash", "out", 72) is Conversion { old_writer: some(:failed(_)), problem: none }
+  expect convert("dash", "out", at_width(72))
+    is Conversion { old_writer: some(:failed(_)), problem: none }
 }

@@ -13,6 +13,7 @@ import ./links
 import ./problem { Problem }
 import ./repair_file
 import ./report { RepairRow, Row }
+import ./writer { Layout }
 
 // Only the two kinds of run change files, and each says below how it may.
 claim never uses files except [files.read, convert_folder, repair_folder]
@@ -65,12 +66,11 @@ fn is_article(file_name: Str) -> Bool {
 const misnamed = Problem.unreadable("its name has to end in .json, in small letters")
 
 // The row holds what came of converting its own article to its own file.
-spec fn was_converted(row: Row, articles: Path, out: Path, width: Int, by_sentence: Bool) -> Bool {
-  any convert.convert(from, to, columns, splits, _) returned conversion {
+spec fn was_converted(row: Row, articles: Path, out: Path, layout: Layout) -> Bool {
+  any convert.convert(from, to, used, _) returned conversion {
     from == file_in(articles, row.file_name)
       and to == output_path(out, row.page)
-      and columns == width
-      and splits == by_sentence
+      and used == layout
       and conversion == row.conversion
   }
 }
@@ -80,7 +80,7 @@ fn output_name(page: Str) -> Text { "{page}.help" }
 fn output_path(out: Path, page: Str) -> Path { "{out}/{output_name(page)}" }
 
 // Fails only if one of the two folders can't be used.
-fn convert_folder(articles: Path, out: Path, width: Width, by_sentence: Bool) -> List<Row> {
+fn convert_folder(articles: Path, out: Path, layout: Layout) -> List<Row> {
   // The one function that checks a page is the only way to save a file.
   claim never uses files except [files.read, io.make_folders, convert.publish]
 
@@ -96,7 +96,7 @@ fn convert_folder(articles: Path, out: Path, width: Width, by_sentence: Bool) ->
     every row in result {
       if row.file_name.ends_with(".json") {
         row.page.bytes + ".json" == row.file_name.bytes
-          and was_converted(row, articles, out, width, by_sentence)
+          and was_converted(row, articles, out, layout)
       } else {
         row.conversion.problem == misnamed
       }
@@ -104,7 +104,7 @@ fn convert_folder(articles: Path, out: Path, width: Width, by_sentence: Bool) ->
   }
 
   // A page is held back exactly when an article was found to link to its file.
-  claim before convert.convert(_, to, _, _, is_linked) {
+  claim before convert.convert(_, to, _, is_linked) {
     any links.originals_in(into, from, _) returned originals {
       into == out and from == articles and any page: Text {
         to == output_path(out, page) and is_linked == originals.has(output_name(page))
@@ -113,7 +113,7 @@ fn convert_folder(articles: Path, out: Path, width: Width, by_sentence: Bool) ->
   }
 
   // Whatever kept a page from being written is passed on to the user.
-  claim after convert.convert(_, _, _, _, _) returned conversion {
+  claim after convert.convert(_, _, _, _) returned conversion {
     if conversion.problem is some(problem) {
       any complain(_, messages) returned _ { messages == report.messages(problem) }
     }
@@ -130,7 +130,7 @@ fn convert_folder(articles: Path, out: Path, width: Width, by_sentence: Bool) ->
     is_linked = originals.has(output_name(page))
     conversion = if file_name.ends_with(".json") {
       article = file_in(articles, file_name)
-      convert.convert(article, output_path(out, page), width, by_sentence, is_linked)
+      convert.convert(article, output_path(out, page), layout, is_linked)
     } else {
       convert.Conversion { old_writer: none, problem: misnamed }
     }
@@ -254,12 +254,10 @@ fn main() -> u8 {
     if options.repair {
       repair_folder(options.articles.path(), options.out.path()) called
     } else {
-      convert_folder(
-        options.articles.path(),
-        options.out.path(),
-        options.width,
-        options.sentences,
-      ) called
+      convert_folder(options.articles.path(), options.out.path(), Layout {
+        width: options.width,
+        by_sentence: options.sentences,
+      }) called
     }
   }
 
@@ -268,18 +266,18 @@ fn main() -> u8 {
     any cli.read<Options>(_) returned options { options.repair }
   }
 
-  claim before convert_folder(_, _, _, _) {
+  claim before convert_folder(_, _, _) {
     any cli.read<Options>(_) returned options { not options.repair }
   }
 
   // The report is about the pages that were converted, or repaired.
   claim before io.write_stdout(printed) {
-    any convert_folder(_, _, _, _) returned rows { printed == report.comparison(rows).bytes }
+    any convert_folder(_, _, _) returned rows { printed == report.comparison(rows).bytes }
       or any repair_folder(_, _) returned rows { printed == report.repair_list(rows).bytes }
   }
 
   // Once it's printed, the exit code is 0 if every page was written, and 1 if not.
-  claim every convert_folder(_, _, _, _) returned rows {
+  claim every convert_folder(_, _, _) returned rows {
     if io.write_stdout returned _ {
       result == if rows.any(row => row.conversion.problem is not none) { 1 } else { 0 }
     } else {
@@ -306,12 +304,8 @@ fn main() -> u8 {
     return print_report(report.repair_list(rows), rows.all(row => row.outcome is :saved(_)))
   }
 
-  rows = convert_folder(
-    options.articles.path(),
-    options.out.path(),
-    options.width,
-    options.sentences,
-  ) catch e {
+  layout = Layout { width: options.width, by_sentence: options.sentences }
+  rows = convert_folder(options.articles.path(), options.out.path(), layout) catch e {
     return io.report(2, "helpwriter: {e}")
   }
 

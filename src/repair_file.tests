@@ -1,5 +1,5 @@
 import system { FakeDisk }
-import ./build { article, bold, bullets, code, heading, page_of, paragraph, text }
+import ./build { article, at_width, bold, bullets, code, heading, page_of, paragraph, text }
 import ./convert
 import ./page { Block, Inline }
 
@@ -21,7 +21,7 @@ test "a heading is made bold only if an ordinary run could then read it" {
   expect repair_blocks([heading(4, in_spans(126, innermost))]) is :not_saved([:unreadable(_)])
   expect not io.exists("out")
   expect repair_blocks([heading(4, in_spans(125, innermost))]) is :saved([_])
-  expect convert.convert("out", "help", 72).problem is none
+  expect convert.convert("out", "help", at_width(72)).problem is none
 }
 
 test "a repair that nests too deeply is reported in the original, along with any obstacles" {

@@ -1,10 +1,12 @@
 // Tries the writer against the real Python parser, in both directions. Whatever it writes has to
 // read back, and it has to write any page that the parser can produce.
 import random
-import ./build { bold, code, heading, italic, link, literal, page_of, paragraph, prose, text }
+import ./build {
+  at_width, bold, code, heading, italic, link, literal, page_of, paragraph, prose, text,
+}
 import ./legacy
 import ./page { Block, Heading, Inline, ItemList, Page }
-import ./writer
+import ./writer { Layout }
 
 // Everything that means something to the parser, with a few things that don't.
 const scraps: List<Text> = [
@@ -126,9 +128,9 @@ test "whatever is written reads back" {
   for _ in 0..10_000 {
     page = page_of(random_blocks(edit rng, 3))
     width = rng.between(1, 40)
-    markup = writer.write(page, width) catch writer.Inexpressible(_) { continue }
+    markup = writer.write(page, at_width(width)) catch writer.Inexpressible(_) { continue }
     expect legacy.parse(markup) == page.tidied()
-    expect legacy.parse(writer.write(page, width, by_sentence: true)) == page.tidied()
+    expect legacy.parse(writer.write(page, Layout { width, by_sentence: true })) == page.tidied()
     written += 1
   }
 
@@ -140,12 +142,15 @@ test "whatever the parser can produce is written" {
   var rng = random.new(2)
   for _ in 0..10_000 {
     page = legacy.parse(random_lines(edit rng, 8))
-    expect legacy.parse(writer.write(page, rng.between(1, 40))) == page
+    expect legacy.parse(writer.write(page, at_width(rng.between(1, 40)))) == page
   }
 }
 
 test "a generated page is either refused or reads back" (page: Page, width: u8, by_sentence: Bool) {
-  markup = writer.write(page, width, by_sentence) catch writer.Inexpressible(_) { return }
+  markup = writer.write(page, Layout { width, by_sentence }) catch writer.Inexpressible(_) {
+    return
+  }
+
   expect legacy.parse(markup) == page.tidied()
 }
 
@@ -158,9 +163,9 @@ test "the characters that are refused are just those that even a literal block l
     is_kept = legacy.parse("\{\{\{\na{c}a\n}}}").blocks == [literal("a{c}a")]
     page = page_of([prose("{c}"), paragraph([bold([text("{c}")]), link("{c}", [code("{c}")])])])
     if is_kept and c != '"' {
-      expect legacy.parse(writer.write(page, 1)) == page
+      expect legacy.parse(writer.write(page, at_width(1))) == page
     } else {
-      expect writer.write(page, 1) fails writer.Inexpressible { .. }
+      expect writer.write(page, at_width(1)) fails writer.Inexpressible { .. }
     }
   }
 }
@@ -173,7 +178,7 @@ test "every higher character survives as a word" {
   }
 
   page = page_of([prose(words)])
-  expect legacy.read_back(page, writer.write(page, 72)) == :intact
+  expect legacy.read_back(page, writer.write(page, at_width(72))) == :intact
 }
 
 // Random pages seldom put one particular scrap right beside one particular spelling.
@@ -199,7 +204,7 @@ test "every scrap is safe on both sides of every spelling, inside every span" {
       if neighbor is not :link(_) { spans.push(link("x", content)) }
 
       page = page_of([paragraph(content), paragraph(spans), heading(1, content)])
-      expect legacy.parse(writer.write(page, width)) == page
+      expect legacy.parse(writer.write(page, at_width(width))) == page
     }
   }
 }
@@ -209,6 +214,6 @@ test "a long line of any one scrap is quick to read back" {
   set_time_limit(120s)
   for scrap in scraps {
     page = page_of([heading(1, [text(scrap.repeat(40_000))])])
-    expect legacy.read_back(page, writer.write(page, 72), limit: 5s) == :intact
+    expect legacy.read_back(page, writer.write(page, at_width(72)), limit: 5s) == :intact
   }
 }

@@ -8,11 +8,14 @@ import ./spellable
 import ./spelling
 import ./wrap
 
+pub data Layout {
+  width: Int,         // Paragraphs are wrapped to this many characters, including their indent.
+  by_sentence: Bool,  // Each of their sentences starts a line.
+}
+
 pub data Inexpressible { obstacles: List<Obstacle> }
 
-// Paragraphs are wrapped to `width` characters, including their indent. With `by_sentence`, each of
-// their sentences starts a line.
-pub fn write(page: Page, width: Int, by_sentence: Bool = false) -> Text {
+pub fn write(page: Page, layout: Layout) -> Text {
   claim never panics except ["deep recursion"]
 
   // A page is refused exactly when it has a fault, and the refusal lists them all.
@@ -20,22 +23,17 @@ pub fn write(page: Page, width: Int, by_sentence: Bool = false) -> Text {
   claim if fails Inexpressible(e) { obstacles.as_faults(e.obstacles) == faults.in_page(page) }
 
   // Every paragraph is split into sentences if that's asked for, and otherwise none is.
-  claim before inlines.paragraph_runs(_, splits) { splits == by_sentence }
+  claim before inlines.paragraph_runs(_, splits) { splits == layout.by_sentence }
 
   found = obstacles.find(page)
   if not found.is_empty() { fail Inexpressible { obstacles: found } }
 
-  block_lines(page.tidied().blocks, width, by_sentence).map(line => line + "\n").join("")
+  block_lines(page.tidied().blocks, layout).map(line => line + "\n").join("")
 }
 
-fn block_lines(
-  blocks: [Block],
-  width: Int,
-  by_sentence: Bool,
-  in_item: Bool = false,
-) -> List<Text> {
+fn block_lines(blocks: [Block], layout: Layout, in_item: Bool = false) -> List<Text> {
   proved require spellable.all_blocks(blocks)
-  claim before inlines.paragraph_runs(_, splits) { splits == by_sentence }
+  claim before inlines.paragraph_runs(_, splits) { splits == layout.by_sentence }
 
   var lines = List<Text>(), is_alternate = false
   for at, block in blocks {
@@ -47,13 +45,13 @@ fn block_lines(
 
     match block {
       :heading(heading) => lines.push(heading_line(heading))
-      :paragraph(span) => lines.append(paragraph_lines(span.content, width, by_sentence))
+      :paragraph(span) => lines.append(paragraph_lines(span.content, layout))
       :literal(literal) => lines.append(literal_lines(literal.text, previous))
       :list(list) => {
         // Two lists in a row are read as one if they have the same kind of marker.
         is_alternate =
           previous is some(:list(before)) and before.ordered == list.ordered and not is_alternate
-        lines.append(list_lines(list, is_alternate, width, by_sentence))
+        lines.append(list_lines(list, is_alternate, layout))
       }
     }
   }
@@ -72,15 +70,16 @@ fn heading_line(heading: Heading) -> Text {
   words.join(" ")
 }
 
-fn paragraph_lines(content: [Inline], width: Int, by_sentence: Bool) -> List<Text> {
+fn paragraph_lines(content: [Inline], layout: Layout) -> List<Text> {
   proved require spellable.all_content(content)
   claim every line in result { paragraphs.is_line(line) }
 
   // Each run is wrapped by itself, so it starts a line.
-  spec runs = inlines.paragraph_runs(content, by_sentence)
-  claim result == runs.flat_map(words => wrap.lines(words, width))
+  spec runs = inlines.paragraph_runs(content, layout.by_sentence)
+  claim result == runs.flat_map(words => wrap.lines(words, layout.width))
 
-  inlines.paragraph_runs(content, by_sentence).flat_map(words => wrap.lines(words, width))
+  inlines.paragraph_runs(content, layout.by_sentence)
+    .flat_map(words => wrap.lines(words, layout.width))
 }
 
 fn literal_lines(literal: Str, previous: read Block?) -> List<Text> {
@@ -93,15 +92,16 @@ fn literal_lines(literal: Str, previous: read Block?) -> List<Text> {
   }
 }
 
-fn list_lines(list: ItemList, is_alternate: Bool, width: Int, by_sentence: Bool) -> List<Text> {
+fn list_lines(list: ItemList, is_alternate: Bool, layout: Layout) -> List<Text> {
   proved require spellable.all_items(list.items)
-  claim before inlines.paragraph_runs(_, splits) { splits == by_sentence }
+  claim before inlines.paragraph_runs(_, splits) { splits == layout.by_sentence }
 
   var lines = List<Text>()
   for at, item in list.items {
     marker = item_marker(list.ordered, is_alternate, at + 1)
     indent = marker.size + 1
-    body = block_lines(item, max(width, indent) - indent, by_sentence, in_item: true)
+    narrowed = Layout { ..layout, width: max(layout.width, indent) - indent }
+    body = block_lines(item, narrowed, in_item: true)
     if body.is_empty() { lines.push(marker) }
     for row, line in body {
       lines.push(if row == 0 { "{marker} {line}" } else { indented(line, indent) })

@@ -1,9 +1,9 @@
-import ./build { bullets, code, heading, literal, page_of, paragraph, prose, steps, text }
+import ./build { at_width, bullets, code, heading, literal, page_of, paragraph, prose, steps, text }
 import ./legacy
 
 // Returns the blocks' markup, after checking that the old parser reads it back.
 fn written(blocks: [Block], width: Int = 72, by_sentence: Bool = false) -> Text {
-  markup = write(page_of(blocks), width, by_sentence)
+  markup = write(page_of(blocks), Layout { width, by_sentence })
   expect legacy.parse(markup) == page_of(blocks).tidied()
   markup
 }
@@ -59,7 +59,7 @@ test "a marker is safe after a line break, or when it's split between texts" {
 test "an empty page is an empty file" { expect written([]) == "" }
 
 test "a page with an obstacle gets no markup" {
-  expect write(page_of([prose("a"), bullets([])]), 72) fails Inexpressible { .. }
+  expect write(page_of([prose("a"), bullets([])]), at_width(72)) fails Inexpressible { .. }
 }
 
 test "the widest and the narrowest widths don't overflow" {
