@@ -1,8 +1,31 @@
-// Reads an article's file, for either kind of run.
+// Says which files are articles, and reads them, for either kind of run.
 import io
 import json
 import ./page { Page }
 import ./problem { Problem }
+
+// The files that the report has to count.
+spec fn is_due(name: [u8]) -> Bool {
+  not name.starts_with("._")
+    and name.size >= 5
+    and name[name.size - 5] == '.'
+    and name[name.size - 4] is 'j' | 'J'
+    and name[name.size - 3] is 's' | 'S'
+    and name[name.size - 2] is 'o' | 'O'
+    and name[name.size - 1] is 'n' | 'N'
+}
+
+pub spec fn article_names(names: [Text]) -> List<List<u8>> {
+  names.filter(name => is_due(name.bytes)).map(name => name.bytes)
+}
+
+pub fn is_article(file_name: Str) -> Bool {
+  claim result == is_due(file_name.bytes)
+
+  not file_name.starts_with("._") and file_name.bytes.last_items(5).equals_no_case_ascii(".json")
+}
+
+pub const misnamed = Problem.unreadable("its name has to end in .json, in small letters")
 
 pub fn read_source(article: Path) -> List<u8> {
   // The JSON reader would refuse a larger file anyway, and it might not fit in memory.

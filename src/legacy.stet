@@ -56,6 +56,17 @@ pub fn write(page: Page, width: Int, limit: Duration? = none) -> Text {
 // What becomes of a page on its way through the old parser.
 pub type Verdict = intact | damaged(first_block: Size) | too_slow | failed(reason: Text)
 
+pub fn Verdict.describe(self) -> Text {
+  claim (result == "intact") == (self is :intact)
+
+  match self {
+    :intact => "intact"
+    :damaged(at) => "damaged at blocks[{at}]"
+    :too_slow => "too slow"
+    :failed(_) => "failed"
+  }
+}
+
 // The old parser was given this markup, and answered with the page's own text and structure.
 pub spec fn gave_back(page: Page, markup: [u8]) -> Bool {
   any parse(given) returned shown {

@@ -7,10 +7,10 @@ must only panic explicitly
 
 import cli
 import io
-import printf
+import ./article_files { article_names, is_article, misnamed }
+import ./complaints
 import ./convert
 import ./links
-import ./problem { Problem }
 import ./repair_file
 import ./report { RepairRow, Row }
 import ./writer { Layout }
@@ -32,38 +32,6 @@ data Options {
 Options is cli.Cli {
   articles as "ARTICLES", out as "OUT", width as "-w --width N"
 }
-
-fn complain(file_name: Str, messages: [Text]) {
-  lines = messages.map(message => printf.replace_control_chars("{file_name}: {message}"))
-  io.print_error(lines.join("\n"))
-}
-
-fn mention_earlier(file_name: Str, output: Str, earlier_files: Set<Text>) {
-  if earlier_files.has(output) { complain(file_name, ["an earlier {output} is still there"]) }
-}
-
-// The files that the report has to count.
-spec fn is_due(name: [u8]) -> Bool {
-  not name.starts_with("._")
-    and name.size >= 5
-    and name[name.size - 5] == '.'
-    and name[name.size - 4] is 'j' | 'J'
-    and name[name.size - 3] is 's' | 'S'
-    and name[name.size - 2] is 'o' | 'O'
-    and name[name.size - 1] is 'n' | 'N'
-}
-
-spec fn article_names(names: [Text]) -> List<List<u8>> {
-  names.filter(name => is_due(name.bytes)).map(name => name.bytes)
-}
-
-fn is_article(file_name: Str) -> Bool {
-  claim result == is_due(file_name.bytes)
-
-  not file_name.starts_with("._") and file_name.bytes.last_items(5).equals_no_case_ascii(".json")
-}
-
-const misnamed = Problem.unreadable("its name has to end in .json, in small letters")
 
 // The row holds what came of converting its own article to its own file.
 spec fn was_converted(row: Row, articles: Path, out: Path, layout: Layout) -> Bool {
@@ -115,7 +83,7 @@ fn convert_folder(articles: Path, out: Path, layout: Layout) -> List<Row> {
   // Whatever kept a page from being written is passed on to the user.
   claim after convert.convert(_, _, _, _) returned conversion {
     if conversion.problem is some(problem) {
-      any complain(_, messages) returned _ { messages == report.messages(problem) }
+      any complaints.complain(_, problems, _) returned _ { problems == [problem] }
     }
   }
 
@@ -136,8 +104,8 @@ fn convert_folder(articles: Path, out: Path, layout: Layout) -> List<Row> {
     }
 
     if conversion.problem is some(problem) {
-      complain(file_name, report.messages(problem))
-      if problem is not :unsaved(_) { mention_earlier(file_name, output_name(page), earlier_files) }
+      earlier: Text? = if earlier_files.has(output_name(page)) { output_name(page) } else { none }
+      complaints.complain(file_name, [problem], earlier)
     }
 
     rows.push(Row { file_name, page, conversion })
@@ -208,7 +176,7 @@ fn repair_folder(articles: Path, out: Path) -> List<RepairRow> {
 
   // Whatever kept an article from being saved is passed on to the user.
   claim after repair_file.repair(_, _, _) returned :not_saved(problems) {
-    any complain(_, messages) returned _ { messages == problems.flat_map(report.messages) }
+    any complaints.complain(_, told, _) returned _ { told == problems }
   }
 
   file_names = io.list_names(articles).filter(is_article)
@@ -230,8 +198,8 @@ fn repair_folder(articles: Path, out: Path) -> List<RepairRow> {
     }
 
     if outcome is :not_saved(problems) {
-      complain(file_name, problems.flat_map(report.messages))
-      if problems is not [:unsaved(_)] { mention_earlier(file_name, file_name, earlier_files) }
+      earlier: Text? = if earlier_files.has(file_name) { file_name } else { none }
+      complaints.complain(file_name, problems, earlier)
     }
 
     rows.push(RepairRow { file_name, outcome })

@@ -1,9 +1,7 @@
-// Words the results of a run for the person who started it.
+// Words the report that either kind of run prints when it ends.
 import printf
 import unicode
 import ./convert { Conversion }
-import ./legacy { Verdict }
-import ./problem { Problem }
 import ./repair_file { RepairOutcome }
 
 pub data Row { file_name: Text, page: Text, conversion: Conversion }
@@ -32,7 +30,7 @@ spec fn tells_of(line: [Text], row: Row) -> Bool {
 fn cells(row: Row) -> List<Text> {
   claim tells_of(result, row)
 
-  old_cell = row.conversion.old_writer.map(describe) else "not tried"
+  old_cell = row.conversion.old_writer.map(verdict => verdict.describe()) else "not tried"
   new_cell = if row.conversion.problem is none { "intact" } else { "not written" }
   [row.page, old_cell, new_cell]
 }
@@ -54,17 +52,6 @@ fn totals(rows: [Row]) -> Text {
     + "and the new writer {new_count}.\n"
 }
 
-fn describe(verdict: Verdict) -> Text {
-  claim (result == "intact") == (verdict is :intact)
-
-  match verdict {
-    :intact => "intact"
-    :damaged(at) => "damaged at blocks[{at}]"
-    :too_slow => "too slow"
-    :failed(_) => "failed"
-  }
-}
-
 pub data RepairRow { file_name: Text, outcome: RepairOutcome }
 
 // A line for each repair in the articles that were saved, and then the totals.
@@ -84,22 +71,4 @@ fn repair_totals(rows: [RepairRow]) -> Text {
   not_saved = rows.count(row => row.outcome is :not_saved(_)).with_commas()
   "Of {rows.size.with_noun("article", "articles")}: "
     + "{unchanged} unchanged, {repaired} repaired, {not_saved} not saved.\n"
-}
-
-// One message for each thing that kept a page from being written.
-pub fn messages(problem: Problem) -> List<Text> {
-  // Each obstacle gets a message, with its location and its reason.
-  claim if problem is :inexpressible(found) {
-    result.size == found.size and every at, each in found {
-      result[at].bytes == each.location.bytes + ": " + each.reason.message.bytes
-    }
-  }
-
-  match problem {
-    :unreadable(reason) => ["can't be read: {reason}"]
-    :inexpressible(found) => found.map(each => "{each.location}: {each.reason.message}")
-    :not_read_back(:failed(reason)) => ["the old parser failed on the new markup: {reason}"]
-    :not_read_back(verdict) => ["the new markup came back {describe(verdict)}, which is a bug"]
-    :unsaved(reason) => ["can't be saved: {reason}"]
-  }
 }
