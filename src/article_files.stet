@@ -15,8 +15,12 @@ spec fn is_due(name: [u8]) -> Bool {
     and name[name.size - 1] is 'n' | 'N'
 }
 
-pub spec fn article_names(names: [Text]) -> List<List<u8>> {
-  names.filter(name => is_due(name.bytes)).map(name => name.bytes)
+// The folder was listed, and these are just the names there that the report has to count, in order.
+pub spec fn are_all_in(articles: Path, file_names: [List<u8>]) -> Bool {
+  any io.list_names(folder) returned names {
+    folder == articles
+      and file_names == names.filter(name => is_due(name.bytes)).map(name => name.bytes)
+  }
 }
 
 pub fn is_article(file_name: Str) -> Bool {
@@ -24,8 +28,6 @@ pub fn is_article(file_name: Str) -> Bool {
 
   not file_name.starts_with("._") and file_name.bytes.last_items(5).equals_no_case_ascii(".json")
 }
-
-pub const misnamed = Problem.unreadable("its name has to end in .json, in small letters")
 
 pub fn read_source(article: Path) -> List<u8> {
   // The JSON reader would refuse a larger file anyway, and it might not fit in memory.

@@ -1,17 +1,17 @@
 // Tells the user, on standard error, why no file was saved for an article.
 import io
 import printf
+import ./jobs { Job }
 import ./problem { Problem }
 
-// `earlier` is the name of the article's file in OUT, if that was there before the run.
-pub fn complain(file_name: Str, problems: [Problem], earlier: Text?) {
+pub fn complain(job: Job, problems: [Problem]) {
   claim any print_lines(name, printed) returned _ {
-    name == file_name and printed == problems.flat_map(messages)
+    name == job.file_name and printed == problems.flat_map(messages)
   }
 
-  print_lines(file_name, problems.flat_map(messages))
-  if earlier is some(output) and problems is not [:unsaved(_)] {
-    print_lines(file_name, ["an earlier {output} is still there"])
+  print_lines(job.file_name, problems.flat_map(messages))
+  if job.has_earlier_file and problems is not [:unsaved(_)] {
+    print_lines(job.file_name, ["an earlier {job.output_name} is still there"])
   }
 }
 

@@ -2,8 +2,8 @@
 import io
 import ./article_files
 import ./faults
+import ./jobs { Job }
 import ./legacy { Verdict }
-import ./links
 import ./obstacles
 import ./page { Page, was_decoded }
 import ./problem { Problem }
@@ -16,17 +16,20 @@ pub data Conversion {
 
 spec fn is_brief(limit: Duration?) -> Bool { limit is some(time) and time <= 30s }
 
-// `is_linked` says that an article is a link to `output`.
-pub fn convert(article: Path, output: Path, layout: Layout, is_linked: Bool = false) -> Conversion {
-  claim if is_linked { io.save never called }
+pub fn convert(job: Job, layout: Layout) -> Conversion {
+  proved require job.run is :ordinary
+  claim if job.is_linked { io.save never called }
+
+  // A misnamed article counts as unreadable, and any other is read.
+  claim if job.is_misnamed() { result.problem == jobs.misnamed } else { io.read called }
 
   // A page has no problem exactly when it was saved.
   claim (result.problem is none) == (io.save returned _)
 
   // Then its file has the markup that the old parser read back as this article.
   claim before io.save(to, saved, _) {
-    to == output
-      and any read_article(from) returned page { from == article and legacy.gave_back(page, saved) }
+    job.saves(to)
+      and any read_article(from) returned page { from == job and legacy.gave_back(page, saved) }
   }
 
   // That markup is just what the new writer made, in the layout that was asked for.
@@ -44,7 +47,7 @@ pub fn convert(article: Path, output: Path, layout: Layout, is_linked: Bool = fa
   // The old writer is judged by the same parser, on its own markup for this article.
   claim if result.old_writer is some(:intact) {
     any read_article(from) returned page {
-      from == article and legacy.survived_old_writer(page, layout.width)
+      from == job and legacy.survived_old_writer(page, layout.width)
     }
   }
 
@@ -57,25 +60,23 @@ pub fn convert(article: Path, output: Path, layout: Layout, is_linked: Bool = fa
     is_brief(limit) or any writer.write(_, _) returned markup { markup == given }
   }
 
-  page = read_article(article) catch problem { return Conversion { old_writer: none, problem } }
+  page = read_article(job) catch problem { return Conversion { old_writer: none, problem } }
   old_writer = legacy.try_old_writer(page, layout.width)
-  publish(page, output, layout, is_linked) catch problem {
-    return Conversion { old_writer, problem }
-  }
+  publish(page, job, layout) catch problem { return Conversion { old_writer, problem } }
 
   Conversion { old_writer, problem: none }
 }
 
-fn read_article(article: Path) -> Page {
+fn read_article(job: Job) -> Page {
   // The page is what's in this very file.
   claim if succeeds {
-    any io.read(from, _) returned bytes { from == article and was_decoded(bytes, result) }
+    any io.read(from, _) returned bytes { job.reads(from) and was_decoded(bytes, result) }
   }
 
-  article_files.decode(article_files.read_source(article))
+  article_files.decode(article_files.read_source(job.path_to_read()))
 }
 
-fn publish(page: Page, output: Path, layout: Layout, is_linked: Bool = false) {
+fn publish(page: Page, job: Job, layout: Layout) {
   // The claims below are about io.save, so there's no other way to change or remove a file.
   claim never uses files except [io.save]
 
@@ -99,7 +100,7 @@ fn publish(page: Page, output: Path, layout: Layout, is_linked: Bool = false) {
   claim if fails :inexpressible(found) { obstacles.as_faults(found) == faults.in_page(page) }
 
   claim succeeds == (io.save returned _)
-  claim if is_linked { io.save never called }
+  claim if job.is_linked { io.save never called }
 
   // No page is refused for being slow to check.
   claim before legacy.Helpmark.parse(_, limit) { limit is none }
@@ -110,6 +111,6 @@ fn publish(page: Page, output: Path, layout: Layout, is_linked: Bool = false) {
   verdict = legacy.read_back(page, markup)
   if verdict is not :intact { fail Problem.not_read_back(verdict) }
 
-  if is_linked { fail Problem.unsaved(links.refusal) }
+  output = job.path_to_save()
   io.save(output, markup) catch e { fail Problem.unsaved(e.unquoted()) }
 }

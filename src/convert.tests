@@ -10,25 +10,26 @@ fn articles() -> FakeDisk {
   disk
 }
 
+fn job(article: Path) -> Job { jobs.between(:ordinary, article, "out") }
+
 with Fs, Disk, FileInfo, FileControl = articles()
 
 test "a page that the old writer damages is saved intact" {
-  expect convert("dash", "out", at_width(72))
-    == Conversion { old_writer: :damaged(0), problem: none }
+  expect convert(job("dash"), at_width(72)) == Conversion { old_writer: :damaged(0), problem: none }
   expect io.read_text("out") == "[=-=] a\n"
 }
 
 test "a page that's missing or can't be expressed isn't saved" {
-  expect convert("missing", "out", at_width(72))
+  expect convert(job("missing"), at_width(72))
     is Conversion { old_writer: none, problem: some(:unreadable(_)) }
-  expect convert("tab", "out", at_width(72)).problem is some(:inexpressible([_]))
+  expect convert(job("tab"), at_width(72)).problem is some(:inexpressible([_]))
   expect not io.exists("out")
 }
 
 test "a page isn't saved if the parser reads it as anything else" {
-  page = read_article("dash")
+  page = read_article(job("dash"))
   legacy.Helpmark.parse.answer_next(each(:ok(`{"blocks": []}`), :ok("not a page"), :malformed))
-  expect publish(page, "out", at_width(72)) fails :not_read_back(_)
+  expect publish(page, job("dash"), at_width(72)) fails :not_read_back(_)
   expect not io.exists("out")
 }
 
@@ -53,18 +54,18 @@ DyingWriter is legacy.Helpmark {
 test "if Python dies in the parser, only that page is lost" {
   sim.allow_panics(2)
   with legacy.Helpmark = DyingParser {} {
-    expect convert("dash", "out", at_width(72))
+    expect convert(job("dash"), at_width(72))
       is Conversion { old_writer: some(:failed(_)), problem: some(:not_read_back(:failed(_))) }
   }
 
   expect not io.exists("out")
-  expect convert("dash", "out", at_width(72)).problem is none
+  expect convert(job("dash"), at_width(72)).problem is none
 }
 
 test "if Python dies in the old writer, the page is still written" {
   sim.allow_panics(1)
   with legacy.Helpmark = DyingWriter {} {
-    expect convert("dash", "out", at_width(72))
+    expect convert(job("dash"), at_width(72))
       is Conversion { old_writer: some(:failed(_)), problem: none }
   }
 
@@ -73,6 +74,6 @@ test "if Python dies in the old writer, the page is still written" {
 
 test "if the old writer raises an exception or gives no answer, the page is still written" {
   legacy.Helpmark.write.answer_next(each(:failed(glue.LibraryError { message: "no" }), :malformed))
-  expect convert("dash", "out", at_width(72))
+  expect convert(job("dash"), at_width(72))
     is Conversion { old_writer: some(:failed(_)), problem: none }
 }

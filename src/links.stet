@@ -3,8 +3,6 @@ import file_details
 import io
 import system
 
-pub const refusal: Text = "an article is a link to that file in OUT"
-
 // Returns the names in OUT that these articles lead to, whether or not there's such a file yet.
 // There can be some if OUT is ARTICLES, or is inside it.
 pub fn originals_in(out: Path, articles: Path, file_names: [Text]) -> Set<Text> {

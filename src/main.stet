@@ -7,10 +7,10 @@ must only panic explicitly
 
 import cli
 import io
-import ./article_files { article_names, is_article, misnamed }
+import ./article_files
 import ./complaints
 import ./convert
-import ./links
+import ./jobs
 import ./repair_file
 import ./report { RepairRow, Row }
 import ./writer { Layout }
@@ -33,20 +33,6 @@ Options is cli.Cli {
   articles as "ARTICLES", out as "OUT", width as "-w --width N"
 }
 
-// The row holds what came of converting its own article to its own file.
-spec fn was_converted(row: Row, articles: Path, out: Path, layout: Layout) -> Bool {
-  any convert.convert(from, to, used, _) returned conversion {
-    from == file_in(articles, row.file_name)
-      and to == output_path(out, row.page)
-      and used == layout
-      and conversion == row.conversion
-  }
-}
-
-fn file_in(folder: Path, name: Str) -> Path { "{folder}/{name}" }
-fn output_name(page: Str) -> Text { "{page}.help" }
-fn output_path(out: Path, page: Str) -> Path { "{out}/{output_name(page)}" }
-
 // Fails only if one of the two folders can't be used.
 fn convert_folder(articles: Path, out: Path, layout: Layout) -> List<Row> {
   // The one function that checks a page is the only way to save a file.
@@ -55,77 +41,36 @@ fn convert_folder(articles: Path, out: Path, layout: Layout) -> List<Row> {
   // Each article gets a row, in order, whatever became of those before it.
   claim if fails { convert.convert never called }
   claim if succeeds {
-    any io.list_names(folder) returned names {
-      folder == articles and result.map(row => row.file_name.bytes) == article_names(names)
-    }
+    article_files.are_all_in(articles, result.map(row => row.job.file_name.bytes))
   }
 
+  // An article is converted only to its own file in OUT, and not if an article links to that.
+  claim before convert.convert(job, _) { job.is_part_of(:ordinary, articles, out) }
+
+  // A row holds what came of converting its own article.
   claim if succeeds {
     every row in result {
-      if row.file_name.ends_with(".json") {
-        row.page.bytes + ".json" == row.file_name.bytes
-          and was_converted(row, articles, out, layout)
-      } else {
-        row.conversion.problem == misnamed
-      }
-    }
-  }
-
-  // A page is held back exactly when an article was found to link to its file.
-  claim before convert.convert(_, to, _, is_linked) {
-    any links.originals_in(into, from, _) returned originals {
-      into == out and from == articles and any page: Text {
-        to == output_path(out, page) and is_linked == originals.has(output_name(page))
+      any convert.convert(job, used) returned conversion {
+        job == row.job and used == layout and conversion == row.conversion
       }
     }
   }
 
   // Whatever kept a page from being written is passed on to the user.
-  claim after convert.convert(_, _, _, _) returned conversion {
+  claim after convert.convert(_, _) returned conversion {
     if conversion.problem is some(problem) {
-      any complaints.complain(_, problems, _) returned _ { problems == [problem] }
+      any complaints.complain(_, told) returned _ { told == [problem] }
     }
   }
 
-  file_names = io.list_names(articles).filter(is_article)
-  io.make_folders(out)
-  earlier_files = Set.of(io.list_names(out))
-  originals = links.originals_in(out, articles, file_names)
-
   var rows = List<Row>()
-  for file_name in file_names {
-    page = file_name.first_bytes(file_name.size - ".json".size)
-    is_linked = originals.has(output_name(page))
-    conversion = if file_name.ends_with(".json") {
-      article = file_in(articles, file_name)
-      convert.convert(article, output_path(out, page), layout, is_linked)
-    } else {
-      convert.Conversion { old_writer: none, problem: misnamed }
-    }
-
-    if conversion.problem is some(problem) {
-      earlier: Text? = if earlier_files.has(output_name(page)) { output_name(page) } else { none }
-      complaints.complain(file_name, [problem], earlier)
-    }
-
-    rows.push(Row { file_name, page, conversion })
+  for job in jobs.plan(:ordinary, articles, out) {
+    conversion = convert.convert(job, layout)
+    if conversion.problem is some(problem) { complaints.complain(job, [problem]) }
+    rows.push(Row { job, conversion })
   }
 
   rows
-}
-
-spec fn was_repaired(row: RepairRow, articles: Path, out: Path) -> Bool {
-  any repair_file.repair(from, to, _) returned outcome {
-    from == file_in(articles, row.file_name)
-      and to == file_in(out, row.file_name)
-      and outcome == row.outcome
-  }
-}
-
-type SameFolder {}
-
-SameFolder is Shown {
-  fn text(self) -> LogLine { "ARTICLES and OUT are the same folder" }
 }
 
 // Fails only if one of the two folders can't be used, or they're the same.
@@ -138,71 +83,39 @@ fn repair_folder(articles: Path, out: Path) -> List<RepairRow> {
   // Each article gets a row, in order, whatever became of those before it.
   claim if fails { repair_file.repair never called }
   claim if succeeds {
-    any io.list_names(folder) returned names {
-      folder == articles and result.map(row => row.file_name.bytes) == article_names(names)
-    }
+    article_files.are_all_in(articles, result.map(row => row.job.file_name.bytes))
   }
 
-  // An article is saved only to its own name in OUT, once the folders are known to differ.
-  claim before repair_file.repair(_, _, _) { io.is_same_file(articles, out) returned false }
-  claim before repair_file.repair(from, to, _) {
-    any io.list_names(_) returned names {
-      any name in names { from == file_in(articles, name) and to == file_in(out, name) }
-    }
-  }
+  // An article is saved only to its own name in OUT, once the folders are known to differ, and not
+  // if an article links to that file.
+  claim before repair_file.repair(_) { io.is_same_file(articles, out) returned false }
+  claim before repair_file.repair(job) { job.is_part_of(:repair, articles, out) }
 
-  // It's held back exactly when an article was found to link to that file.
-  claim before repair_file.repair(_, to, is_linked) {
-    any links.originals_in(into, from, names) returned originals {
-      into == out and from == articles and any name in names {
-        to == file_in(out, name) and is_linked == originals.has(name)
-      }
-    }
-  }
-
-  // A row holds what came of repairing its article, unless that's misnamed or would have replaced
-  // an original.
+  // A row holds what came of repairing its own article.
   claim if succeeds {
     every row in result {
-      if row.file_name.ends_with(".json") {
-        was_repaired(row, articles, out)
-          or (row.outcome is :not_saved(_)
-            and any links.originals_in(_, _, _) returned originals { originals.has(row.file_name) })
-      } else {
-        row.outcome is :not_saved([problem]) and problem == misnamed
+      any repair_file.repair(job) returned outcome { job == row.job and outcome == row.outcome }
+    }
+  }
+
+  claim if succeeds {
+    every row in result {
+      if row.job.is_misnamed() {
+        row.outcome is :not_saved([problem]) and problem == jobs.misnamed
       }
     }
   }
 
   // Whatever kept an article from being saved is passed on to the user.
-  claim after repair_file.repair(_, _, _) returned :not_saved(problems) {
-    any complaints.complain(_, told, _) returned _ { told == problems }
+  claim after repair_file.repair(_) returned :not_saved(problems) {
+    any complaints.complain(_, told) returned _ { told == problems }
   }
 
-  file_names = io.list_names(articles).filter(is_article)
-  io.make_folders(out)
-  if io.is_same_file(articles, out) { fail SameFolder {} }
-  earlier_files = Set.of(io.list_names(out))
-  originals = links.originals_in(out, articles, file_names)
-
   var rows = List<RepairRow>()
-  for file_name in file_names {
-    is_linked = originals.has(file_name)
-    outcome: repair_file.RepairOutcome = if not file_name.ends_with(".json") {
-      :not_saved([misnamed])
-    } else if is_linked and earlier_files.has(file_name) {
-      // This comes first, so that an original is never reported as an earlier run's file.
-      :not_saved([:unsaved(links.refusal)])
-    } else {
-      repair_file.repair(file_in(articles, file_name), file_in(out, file_name), is_linked)
-    }
-
-    if outcome is :not_saved(problems) {
-      earlier: Text? = if earlier_files.has(file_name) { file_name } else { none }
-      complaints.complain(file_name, problems, earlier)
-    }
-
-    rows.push(RepairRow { file_name, outcome })
+  for job in jobs.plan(:repair, articles, out) {
+    outcome = repair_file.repair(job)
+    if outcome is :not_saved(problems) { complaints.complain(job, problems) }
+    rows.push(RepairRow { job, outcome })
   }
 
   rows

@@ -5,7 +5,7 @@ import json
 import system
 import ./article_files
 import ./faults
-import ./links
+import ./jobs { Job }
 import ./nesting
 import ./page { Page, was_decoded }
 import ./problem { Problem }
@@ -15,18 +15,27 @@ import ./substance
 // An article that was saved with no changes is a copy of the original's bytes.
 pub type RepairOutcome = saved(List<Change>) | not_saved(List<Problem>)
 
-// `is_linked` says that an article is a link to `output`.
-pub fn repair(article: Path, output: Path, is_linked: Bool = false) -> RepairOutcome {
+pub fn repair(job: Job) -> RepairOutcome {
+  proved require job.run is :repair
+
   // It changes no file but its output, and says truly whether it saved that.
   claim never uses files except [files.read, save_once]
-  claim before save_once(to, _) { to == output and not is_linked }
+  claim before save_once(to, _) { job.saves(to) and not job.is_linked }
   claim (result is :saved(_)) == (save_once returned _)
+
+  // A misnamed article counts as unreadable. Any other is read, unless it would replace an
+  // original.
+  claim if job.is_misnamed() {
+    result is :not_saved([problem]) and problem == jobs.misnamed
+  } else {
+    io.read called or (job.is_linked and job.has_earlier_file and result is :not_saved(_))
+  }
 
   // What's saved can be read, has no faults, and has the substance of the article's own file.
   claim before save_once(_, saved) { saved.size <= json.max_size }
   claim before save_once(_, saved) {
     any io.read(from, _) returned source {
-      from == article
+      job.reads(from)
         and any Page.from_json(given) returned original {
           given == source
             and any Page.from_json(written) returned page {
@@ -40,7 +49,7 @@ pub fn repair(article: Path, output: Path, is_linked: Bool = false) -> RepairOut
 
   // An article with no faults is copied byte for byte, and so is any that has no repair listed.
   claim after article_files.decode(source) returned page {
-    if faults.in_page(page).is_empty() and not is_linked { save_once(output, source) called }
+    if faults.in_page(page).is_empty() and not job.is_linked { save_once(_, source) called }
   }
 
   claim if result is :saved([]) {
@@ -58,9 +67,10 @@ pub fn repair(article: Path, output: Path, is_linked: Bool = false) -> RepairOut
 
   // If none remains, it's saved, unless an article links there, or its JSON or that save fails.
   claim after repairs.apply(_) returned repaired {
-    not repaired.remaining.is_empty() or is_linked or encode failed _ or save_once called
+    not repaired.remaining.is_empty() or job.is_linked or encode failed _ or save_once called
   }
 
+  article = job.path_to_read() catch problem { return :not_saved([problem]) }
   source = article_files.read_source(article) catch problem { return :not_saved([problem]) }
   original = article_files.decode(source) catch problem { return :not_saved([problem]) }
   repaired = repairs.apply(original)
@@ -74,7 +84,7 @@ pub fn repair(article: Path, output: Path, is_linked: Bool = false) -> RepairOut
   }
 
   if not problems.is_empty() { return :not_saved(problems) }
-  if is_linked { return :not_saved([:unsaved(links.refusal)]) }
+  output = job.path_to_save() catch problem { return :not_saved([problem]) }
   save_once(output, contents) catch e { return :not_saved([:unsaved(why_unsaved(output, e))]) }
   :saved(repaired.changes)
 }

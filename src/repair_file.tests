@@ -7,7 +7,7 @@ with Fs, Disk, FileInfo, FileControl = FakeDisk.new()
 
 fn repair_blocks(blocks: [Block]) -> RepairOutcome {
   io.save("in", article(blocks))
-  repair("in", "out")
+  repair(jobs.between(:repair, "in", "out"))
 }
 
 fn in_spans(depth: Int, innermost: Inline) -> List<Inline> {
@@ -21,7 +21,7 @@ test "a heading is made bold only if an ordinary run could then read it" {
   expect repair_blocks([heading(4, in_spans(126, innermost))]) is :not_saved([:unreadable(_)])
   expect not io.exists("out")
   expect repair_blocks([heading(4, in_spans(125, innermost))]) is :saved([_])
-  expect convert.convert("out", "help", at_width(72)).problem is none
+  expect convert.convert(jobs.between(:ordinary, "out", "help"), at_width(72)).problem is none
 }
 
 test "a repair that nests too deeply is reported in the original, along with any obstacles" {

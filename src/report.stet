@@ -2,9 +2,10 @@
 import printf
 import unicode
 import ./convert { Conversion }
+import ./jobs { Job }
 import ./repair_file { RepairOutcome }
 
-pub data Row { file_name: Text, page: Text, conversion: Conversion }
+pub data Row { job: Job, conversion: Conversion }
 
 // A table of how each page fared with each writer, and then the totals.
 pub fn comparison(rows: [Row]) -> Text {
@@ -22,7 +23,7 @@ pub fn comparison(rows: [Row]) -> Text {
 
 spec fn tells_of(line: [Text], row: Row) -> Bool {
   line.size == 3
-    and line[0] == row.page
+    and line[0] == row.job.page
     and (line[1] == "intact") == (row.conversion.old_writer is some(:intact))
     and (line[2] == "intact") == (row.conversion.problem is none)
 }
@@ -32,7 +33,7 @@ fn cells(row: Row) -> List<Text> {
 
   old_cell = row.conversion.old_writer.map(verdict => verdict.describe()) else "not tried"
   new_cell = if row.conversion.problem is none { "intact" } else { "not written" }
-  [row.page, old_cell, new_cell]
+  [row.job.page, old_cell, new_cell]
 }
 
 fn totals(rows: [Row]) -> Text {
@@ -52,7 +53,7 @@ fn totals(rows: [Row]) -> Text {
     + "and the new writer {new_count}.\n"
 }
 
-pub data RepairRow { file_name: Text, outcome: RepairOutcome }
+pub data RepairRow { job: Job, outcome: RepairOutcome }
 
 // A line for each repair in the articles that were saved, and then the totals.
 pub fn repair_list(rows: [RepairRow]) -> Text {
@@ -61,7 +62,7 @@ pub fn repair_list(rows: [RepairRow]) -> Text {
 
 fn repair_lines(row: RepairRow) -> Text {
   :saved(changes) = row.outcome else return ""
-  name = printf.replace_control_chars(row.file_name)
+  name = printf.replace_control_chars(row.job.file_name)
   changes.map(change => "{name}: {change.location}: {change.repair.message}\n").join("")
 }
 
