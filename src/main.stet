@@ -7,15 +7,12 @@ must only panic explicitly
 
 import cli
 import io
-import ./article_files
-import ./complaints
-import ./convert
-import ./jobs
-import ./repair_file
-import ./report { RepairRow, Row }
+import ./ordinary_run { convert_folder }
+import ./repair_run { repair_folder }
+import ./report
 import ./writer { Layout }
 
-// Only the two kinds of run change files, and each says below how it may.
+// Only the two kinds of run change files, and each one's claims say how it may.
 claim never uses files except [files.read, convert_folder, repair_folder]
 
 type Width = Int where it >= 1, "must be at least 1"
@@ -31,94 +28,6 @@ data Options {
 
 Options is cli.Cli {
   articles as "ARTICLES", out as "OUT", width as "-w --width N"
-}
-
-// Fails only if one of the two folders can't be used.
-fn convert_folder(articles: Path, out: Path, layout: Layout) -> List<Row> {
-  // The one function that checks a page is the only way to save a file.
-  claim never uses files except [files.read, io.make_folders, convert.publish]
-
-  // Each article gets a row, in order, whatever became of those before it.
-  claim if fails { convert.convert never called }
-  claim if succeeds {
-    article_files.are_all_in(articles, result.map(row => row.job.file_name.bytes))
-  }
-
-  // An article is converted only to its own file in OUT, and not if an article links to that.
-  claim before convert.convert(job, _) { job.is_part_of(:ordinary, articles, out) }
-
-  // A row holds what came of converting its own article.
-  claim if succeeds {
-    every row in result {
-      any convert.convert(job, used) returned conversion {
-        job == row.job and used == layout and conversion == row.conversion
-      }
-    }
-  }
-
-  // Whatever kept a page from being written is passed on to the user.
-  claim after convert.convert(_, _) returned conversion {
-    if conversion.problem is some(problem) {
-      any complaints.complain(_, told) returned _ { told == [problem] }
-    }
-  }
-
-  var rows = List<Row>()
-  for job in jobs.plan(:ordinary, articles, out) {
-    conversion = convert.convert(job, layout)
-    if conversion.problem is some(problem) { complaints.complain(job, [problem]) }
-    rows.push(Row { job, conversion })
-  }
-
-  rows
-}
-
-// Fails only if one of the two folders can't be used, or they're the same.
-fn repair_folder(articles: Path, out: Path) -> List<RepairRow> {
-  claim never uses files except [files.read, io.make_folders, repair_file.repair]
-
-  // No file that's already there is changed, since none of these calls can replace or remove one.
-  claim never uses files except [files.read, io.make_folders, io.save_new, io.sync, io.sync_parent]
-
-  // Each article gets a row, in order, whatever became of those before it.
-  claim if fails { repair_file.repair never called }
-  claim if succeeds {
-    article_files.are_all_in(articles, result.map(row => row.job.file_name.bytes))
-  }
-
-  // An article is saved only to its own name in OUT, once the folders are known to differ, and not
-  // if an article links to that file.
-  claim before repair_file.repair(_) { io.is_same_file(articles, out) returned false }
-  claim before repair_file.repair(job) { job.is_part_of(:repair, articles, out) }
-
-  // A row holds what came of repairing its own article.
-  claim if succeeds {
-    every row in result {
-      any repair_file.repair(job) returned outcome { job == row.job and outcome == row.outcome }
-    }
-  }
-
-  claim if succeeds {
-    every row in result {
-      if row.job.is_misnamed() {
-        row.outcome is :not_saved([problem]) and problem == jobs.misnamed
-      }
-    }
-  }
-
-  // Whatever kept an article from being saved is passed on to the user.
-  claim after repair_file.repair(_) returned :not_saved(problems) {
-    any complaints.complain(_, told) returned _ { told == problems }
-  }
-
-  var rows = List<RepairRow>()
-  for job in jobs.plan(:repair, articles, out) {
-    outcome = repair_file.repair(job)
-    if outcome is :not_saved(problems) { complaints.complain(job, problems) }
-    rows.push(RepairRow { job, outcome })
-  }
-
-  rows
 }
 
 fn print_report(text: Str, is_all_saved: Bool) -> u8 {

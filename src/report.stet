@@ -1,11 +1,8 @@
 // Words the report that either kind of run prints when it ends.
 import printf
 import unicode
-import ./convert { Conversion }
-import ./jobs { Job }
-import ./repair_file { RepairOutcome }
-
-pub data Row { job: Job, conversion: Conversion }
+import ./ordinary_run { Row }
+import ./repair_run { RepairRow }
 
 // A table of how each page fared with each writer, and then the totals.
 pub fn comparison(rows: [Row]) -> Text {
@@ -52,8 +49,6 @@ fn totals(rows: [Row]) -> Text {
   "\nOf {rows.size.with_noun("page", "pages")}, the old writer gets {old_count} through intact, "
     + "and the new writer {new_count}.\n"
 }
-
-pub data RepairRow { job: Job, outcome: RepairOutcome }
 
 // A line for each repair in the articles that were saved, and then the totals.
 pub fn repair_list(rows: [RepairRow]) -> Text {
