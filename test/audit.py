@@ -5,17 +5,13 @@ The proofs begin once an article's JSON has been read, and the program reads the
 with the same code. This compares the files themselves, and shares only the old module with it.
 """
 import itertools
-import json
-import os
 import re
-import subprocess
 import sys
 from pathlib import Path
 
 sys.dont_write_bytecode = True
-sys.path.insert(0, str(Path(__file__).parent.parent / "legacy"))
-import helpmark
 from articles import complaints, random_blocks, rng
+from harness import helpmark, run, write_article
 
 PAGES, WIDTH = 1_500, 24
 
@@ -40,14 +36,12 @@ def first_damage(page, markup):
 
 
 pages = {f"{number:04}": {"blocks": random_blocks(2)} for number in range(PAGES)}
-os.mkdir("in")
 for name, page in pages.items():
-    Path(f"in/{name}.json").write_bytes(json.dumps(page, ensure_ascii=rng.random() < 0.5).encode())
+    write_article(f"in/{name}.json", page["blocks"], ensure_ascii=rng.random() < 0.5)
 
-command = [os.environ["PROGRAM"], "in", "out", "--width", str(WIDTH)]
-run = subprocess.run(command, capture_output=True, encoding="utf-8")
-assert run.returncode == 1, run.stderr
-_, *rows, _, totals = run.stdout.splitlines()
+result = run("in", "out", "--width", WIDTH)
+assert result.returncode == 1, result.stderr
+_, *rows, _, totals = result.stdout.splitlines()
 
 due, old_count, new_count = [], 0, 0
 for (name, page), row in zip(pages.items(), rows, strict=True):
@@ -63,7 +57,7 @@ for (name, page), row in zip(pages.items(), rows, strict=True):
     old_count += damage is None
     new_count += not found
 
-for message, start in zip(run.stderr.splitlines(), due, strict=True):
+for message, start in zip(result.stderr.splitlines(), due, strict=True):
     assert message.startswith(start), (message, start)
 assert totals == (
     f"Of {PAGES:,} pages, the old writer gets {old_count:,} through intact, "

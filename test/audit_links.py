@@ -4,11 +4,13 @@
 The system says where each link leads. No run may save such a file, and it has to save the others.
 """
 import itertools
-import json
 import os
 import random
-import subprocess
+import sys
 from pathlib import Path
+
+sys.dont_write_bytecode = True
+from harness import run, write_article
 
 ARTICLES = 80
 FOLDERS = ["in", "in/out", "in/sub", "in/sub/out"]
@@ -16,8 +18,8 @@ LINKED = "can't be saved: an article is a link to that file in OUT"
 rng = random.Random(1)
 
 
-def write_article(path):
-    Path(path).write_text(json.dumps({"blocks": [{"type": "literal", "text": ascii(path)}]}))
+def write_unique_article(path):
+    write_article(path, [{"type": "literal", "text": ascii(path)}])
 
 
 def make_link(at, to, articles):
@@ -48,19 +50,19 @@ def audit(articles, out, ending, *options):
     pages = [f"{number:02}" + rng.choice(["", "é", "\udcff"]) for number in range(ARTICLES)]
     for page in pages:
         if rng.random() < 0.5:
-            write_article(f"in/{page}.json")
+            write_unique_article(f"in/{page}.json")
             continue
         to = f"{rng.choice([out, out, *FOLDERS])}/{rng.choice(pages)}{ending}"
         if rng.random() < 0.5 and os.path.dirname(to) + ending != "in.json":
-            write_article(to)
+            write_unique_article(to)
         make_link(f"in/{page}.json", to, articles)
 
     before = files()
     linked = {os.path.realpath(f"in/{page}.json") for page in pages}
     readable = [page for page in pages if os.path.isfile(f"in/{page}.json")]
     output_of = {page: os.path.realpath(f"{out}/{page}{ending}") for page in readable}
-    command = [os.environ["PROGRAM"], articles, out, *options]
-    errors = subprocess.run(command, capture_output=True, errors="replace").stderr.splitlines()
+    command = [articles, out, *options]
+    errors = run(*command, errors="replace").stderr.splitlines()
 
     saved = {path for path, contents in files().items() if contents != before.get(path)}
     assert not saved & linked, (command, sorted(saved & linked))
@@ -73,8 +75,8 @@ def audit(articles, out, ending, *options):
 top = os.getcwd()
 ordinary = [(out, ".help") for out in FOLDERS]
 repairs = [(out, ".json", "--repair") for out in FOLDERS[1:]]
-for number, (articles, run) in enumerate(itertools.product(["in", "alias"] * 2, ordinary + repairs)):
+for number, (articles, case) in enumerate(itertools.product(["in", "alias"] * 2, ordinary + repairs)):
     here = f"{top}/{number}/{articles}"  # So an absolute link has that name in it twice.
     os.makedirs(here)
     os.chdir(here)
-    audit(articles, *run)
+    audit(articles, *case)

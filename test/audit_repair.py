@@ -1,17 +1,15 @@
 #!/usr/bin/env python3
 """Runs the built program, $PROGRAM, with --repair on random articles, and audits all that it does.
 
-The model follows the ticket's words, and shares no code with the program.
+The model follows README.md's table of repairs, and shares no code with the program.
 """
 import json
-import os
 import re
-import subprocess
 import sys
-from pathlib import Path
 
 sys.dont_write_bytecode = True
 from articles import LOST, complaints, random_blocks, rng, several
+from harness import files_in, run, write_article
 
 ARTICLES = 3_000
 ENDING = "\r\n|[\v\f\r\x1c-\x1e\x85\u2028\u2029]"
@@ -25,14 +23,14 @@ def nodes_in(nodes):
             yield from nodes_in(inner)
 
 
-def random_article():
+def messy_blocks():
     blocks, messiness = random_blocks(2), rng.choice([0, 0.2, 0.6])
     for node in nodes_in(blocks):
         while "text" in node and rng.random() < messiness:
             text = node["text"]
             at = rng.choice([0, len(text), rng.randint(0, len(text))])
             node["text"] = text[:at] + "".join(several(lambda: rng.choice(MESS), 3)) + text[at:]
-    return {"blocks": blocks}
+    return blocks
 
 
 def without_outer_blanks(text):
@@ -103,19 +101,9 @@ def substance(blocks):
     return "".join(text.split()), [node["target"] for node in nodes_in(blocks) if "target" in node]
 
 
-def run(*args):
-    return subprocess.run([os.environ["PROGRAM"], *args], capture_output=True, encoding="utf-8")
-
-
-def files_in(folder):
-    return {path.name: path.read_bytes() for path in sorted(Path(folder).iterdir())}
-
-
-os.mkdir("in")
 for number in range(ARTICLES):
     layout = {"ensure_ascii": rng.random() < 0.5, "indent": rng.choice([None, 1])}
-    source = json.dumps(random_article(), **layout)
-    Path(f"in/{number:04}.json").write_bytes(source.encode())
+    write_article(f"in/{number:04}.json", messy_blocks(), **layout)
 
 originals = files_in("in")
 result = run("in", "fixed", "--repair")

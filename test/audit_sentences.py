@@ -1,20 +1,17 @@
 #!/usr/bin/env python3
 """Runs the built program, $PROGRAM, on random articles that are full of sentences.
 
-It audits the saved files against the ticket's rule, and shares only the old module with the program.
+It audits the saved files against README.md's rule for where a sentence ends, and shares only the old
+module with the program.
 """
 import hashlib
 import json
-import os
 import re
-import subprocess
 import sys
-from pathlib import Path
 
 sys.dont_write_bytecode = True
-sys.path.insert(0, str(Path(__file__).parent.parent / "legacy"))
-import helpmark
 from articles import rng, several
+from harness import files_in, helpmark, run, write_articles
 
 PAGES, UNWRAPPED = 1_500, 1_000_000
 SCRAPS = r""". . ? ! " ' ) ( ” a z word A Z Word é 7 1. - = * _ ` { [ ] \ """.split()
@@ -93,25 +90,22 @@ def audit(blocks, markup, width):
     return count
 
 
-def run(out, width, *options):
+def report_and_pages(out, width, *options):
     """Returns the report, and the markup of each page."""
-    command = [os.environ["PROGRAM"], "in", out, "--width", str(width), *options]
-    result = subprocess.run(command, capture_output=True)
+    result = run("in", out, "--width", width, *options)
     assert result.returncode == 0 and not result.stderr, result.stderr
-    return result.stdout, [path.read_bytes().decode() for path in sorted(Path(out).iterdir())]
+    return result.stdout, [markup.decode() for markup in files_in(out).values()]
 
 
 pages = [several(lambda: random_block(2), 3, 1) for _ in range(PAGES)]
-os.mkdir("in")
-for number, blocks in enumerate(pages):
-    Path(f"in/{number:04}.json").write_text(json.dumps({"blocks": blocks}))
+write_articles("in", {f"{number:04}": blocks for number, blocks in enumerate(pages)})
 
 digest = hashlib.sha256()
 for width in [1, 24, UNWRAPPED]:
-    report, plain = run(f"plain-{width}", width)
+    report, plain = report_and_pages(f"plain-{width}", width)
     digest.update(json.dumps(plain).encode())
 
-    same_report, split = run(f"split-{width}", width, "--sentences")
+    same_report, split = report_and_pages(f"split-{width}", width, "--sentences")
     assert same_report == report
     counts = [audit(blocks, markup, width) for blocks, markup in zip(pages, split, strict=True)]
     assert all(count or old == new for count, old, new in zip(counts, plain, split))
