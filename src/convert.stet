@@ -1,12 +1,12 @@
 // Turns one article's file into a help page's file.
 import io
 import ./article_files
-import ./faults
 import ./jobs { Job }
 import ./legacy { Verdict }
 import ./obstacles
 import ./page { Page, was_decoded }
 import ./problem { Problem }
+import ./specs/faults
 import ./writer { Layout }
 
 pub data Conversion {

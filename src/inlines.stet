@@ -1,10 +1,10 @@
 // Spells the content of a paragraph or a heading as words of markup. Any two of the words may be
 // separated by a space or by the end of a line, and the old parser reads either as one space.
 import ./page { Inline, Link }
-import ./paragraphs { is_piece, is_word }
-import ./prose
 import ./sentences
-import ./spellable
+import ./specs/sentence_rule { break_count, breaks_in_one, space_count }
+import ./specs/spellable
+import ./specs/syntax { is_piece, is_word }
 import ./spelling
 
 const inline_break = "[br]"
@@ -47,7 +47,7 @@ pub fn paragraph_runs(content: [Inline], by_sentence: Bool) -> List<List<Text>> 
 
   // A run is started for each gap if that's asked for, for each break but a final one, and for no
   // other reason.
-  spec breaks = prose.break_count(content) - if content.last() is some(:line_break) { 1 } else { 0 }
+  spec breaks = break_count(content) - if content.last() is some(:line_break) { 1 } else { 0 }
   claim result.size
     == 1 + breaks + if by_sentence { sentences.gaps(content).count(is_gap => is_gap) } else { 0 }
 
@@ -91,7 +91,7 @@ fn extend(edit word: Text, piece: Str) {
   proved require is_piece(word) and is_piece(piece)
   claim is_piece(word) and word.size == old word.size + piece.size
 
-  proof paragraphs.pieces_join(word, piece)
+  proof syntax.pieces_join(word, piece)
   word.add(piece)
 }
 
@@ -104,14 +104,14 @@ fn Speller.add(edit self, piece: Str) {
 // `closer` is the markup that will end the innermost open span.
 fn Speller.add_content(edit self, content: [Inline], closer: Str) {
   proved require spellable.all_content(content)
-  claim @has_passed(old self, prose.space_count(content), prose.break_count(content))
+  claim @has_passed(old self, space_count(content), break_count(content))
 
   for at, inline in content { @add_inline(inline, content.get(at + 1), closer) }
 }
 
 fn Speller.add_inline(edit self, inline: Inline, next: read Inline?, closer: Str) {
   proved require spellable.one_inline(inline)
-  claim @has_passed(old self, prose.space_count([inline]), prose.breaks_in_one(inline))
+  claim @has_passed(old self, space_count([inline]), breaks_in_one(inline))
 
   match inline {
     :text(plain) => @add_text(plain.text, in_brackets: closer.starts_with("]"))
@@ -184,7 +184,7 @@ fn Speller.add_break(edit self) {
 
 fn Speller.add_styled(edit self, style: Style, content: [Inline], next: read Inline?, outer: Str) {
   proved require spellable.all_content(content)
-  claim @has_passed(old self, prose.space_count(content), prose.break_count(content))
+  claim @has_passed(old self, space_count(content), break_count(content))
 
   touches_word = spelling.is_word_byte(@word.bytes.last())
     or (next is some(:text(after)) and spelling.is_word_byte(after.text.get(0)))
@@ -207,7 +207,7 @@ fn has_solid_edges(content: [Inline]) -> Bool {
 
 fn Speller.add_link(edit self, link: Link) {
   proved require spellable.one_inline(:link(link))
-  claim @has_passed(old self, prose.space_count(link.content), prose.break_count(link.content))
+  claim @has_passed(old self, space_count(link.content), break_count(link.content))
 
   target = spelling.link_target(link.target) else spelling.missed_obstacle()
   @add("[[{target}")

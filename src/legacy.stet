@@ -3,7 +3,7 @@ import glue
 import json
 import tasks
 import ./page { Page, was_decoded }
-import ./reading
+import ./specs/reading
 
 // Pages cross as JSON, which is the form that the old module has always worked on. A call panics if
 // Python's process dies, so each one is isolated, or it would end the run for every later page.

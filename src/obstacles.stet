@@ -1,7 +1,7 @@
 // Finds everything in a page that the markup has no way to express.
-import ./faults { Fault }
 import ./page { Block, Inline, Page }
-import ./spellable
+import ./specs/faults { Fault }
+import ./specs/spellable
 import ./spelling
 
 pub const deepest_heading = 3

@@ -1,7 +1,7 @@
 // A support article as a structured document, and its form in JSON.
 import json { Json }
-import ./reading
-import ./spellable
+import ./specs/reading
+import ./specs/spellable
 import ./spelling
 
 pub data Page { blocks: List<Block> }

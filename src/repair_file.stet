@@ -4,13 +4,13 @@ import io
 import json
 import system
 import ./article_files
-import ./faults
 import ./jobs { Job }
 import ./nesting
 import ./page { Page, was_decoded }
 import ./problem { Problem }
 import ./repairs { Change }
-import ./substance
+import ./specs/faults
+import ./specs/substance
 
 // An article that was saved with no changes is a copy of the original's bytes.
 pub type RepairOutcome = saved(List<Change>) | not_saved(List<Problem>)

@@ -1,11 +1,11 @@
 // Makes the six repairs throughout a page, and finds the obstacles that are left. Both happen in
 // one walk over the original, so that every location is a path into that.
-import ./faults
 import ./obstacles { Obstacle }
 import ./page { Block, Heading, Inline, ItemList, Link, Page, Span, Verbatim }
 import ./spacing
-import ./substance
-import ./tally
+import ./specs/faults
+import ./specs/substance
+import ./specs/tally
 
 pub table Repair | message: Str {
   line_endings   | "line endings changed to LF"

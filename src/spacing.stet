@@ -1,8 +1,8 @@
 // Repairs the white space in one text, code span or literal block.
-import ./faults
 import ./obstacles { lost_character }
+import ./specs/faults
+import ./specs/substance { visible }
 import ./spelling { is_space }
-import ./substance { visible }
 
 const tab_stop = 8
 

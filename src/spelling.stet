@@ -2,11 +2,11 @@
 // is none. Each prefers the plainest one.
 import unicode
 import ./page { Block }
-import ./paragraphs { is_piece, is_word }
+import ./specs/syntax { is_piece, is_word }
 
 // Python's white space, which the old parser collapses and strips.
 pub fn is_space(c: Char) -> Bool {
-  claim result == paragraphs.is_space(Int(c))
+  claim result == syntax.is_space(Int(c))
 
   Int(c) is 0x09..=0x0d | 0x1c..=0x20 | 0x85 | 0xa0 | 0x1680 | 0x2000..=0x200a | 0x2028 | 0x2029
     | 0x202f | 0x205f | 0x3000
@@ -51,7 +51,7 @@ fn has_space(word: Str) -> Bool {
 }
 
 spec fn is_spaceless(text: [u8]) -> Bool {
-  every c in utf8_chars(text) { not paragraphs.is_space(c) }
+  every c in utf8_chars(text) { not syntax.is_space(c) }
 }
 
 // `in_brackets` says that the innermost open span is closed by a bracket.
@@ -61,8 +61,8 @@ pub fn plain_word(word: Str, in_brackets: Bool) -> Text {
   if needs_verbatim(word, in_brackets) { return verbatim(word) }
 
   proof {
-    paragraphs.spaceless_is_solid(word)
-    paragraphs.escaping_keeps_piece(word, `\`, `\\`)
+    syntax.spaceless_is_solid(word)
+    syntax.escaping_keeps_piece(word, `\`, `\\`)
   }
 
   word.replace(`\`, `\\`).replace("*", `\*`).replace("[", `\[`)

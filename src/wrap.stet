@@ -1,5 +1,5 @@
 // Breaks a paragraph into lines, none of which the old parser would take for the start of a block.
-import ./paragraphs { is_word, opens_block }
+import ./specs/syntax { is_word, opens_block }
 
 spec fn stands_for(spelled: Str, word: Str) -> Bool {
   spelled == word or (opens_block(word) and spelled.bytes == "[=".bytes + word.bytes + "=]".bytes)
@@ -75,7 +75,7 @@ pub fn lines(words: [Text], width: Int) -> List<Text> {
   proved require every word in words { is_word(word) }
 
   // The old parser takes each whole line for part of a paragraph.
-  claim every line in result { paragraphs.is_line(line) }
+  claim every line in result { syntax.is_line(line) }
 
   // A line is just its words, with one space between each two.
   spec placed = words_by_line(words, width)
@@ -86,9 +86,9 @@ pub fn lines(words: [Text], width: Int) -> List<Text> {
 
 fn joined(line: [Text]) -> Text {
   claim if line.first() is some(word) and is_word(word) and not opens_block(word) {
-    paragraphs.is_line(result)
+    syntax.is_line(result)
   } by {
-    paragraphs.words_make_line(line)
+    syntax.words_make_line(line)
   }
 
   line.join(" ")

@@ -53,7 +53,7 @@ test "wrapped words fit, and the old parser reads them as the same paragraph" (
   expect markup.lines().all(line => line.char_count() <= width or not line.has(' '))
 }
 
-// The proofs rest on paragraphs.stet's account of the parser, so this holds it to the real one.
+// The proofs rest on specs/syntax.stet's account of the parser, so this holds it to the real one.
 test "a short word is a marker exactly when the old parser opens a block with it" {
   symbols: List<Text> = ["", "*", "-", "=", "0", "9", ".", ")", "+", "#", "a", "٣"]
   for a in symbols[1..] {

@@ -1,10 +1,10 @@
 // Lays a page's blocks out as lines of markup.
-import ./faults
 import ./inlines
 import ./obstacles { Obstacle }
 import ./page { Block, Heading, Inline, ItemList, Page }
-import ./paragraphs
-import ./spellable
+import ./specs/faults
+import ./specs/spellable
+import ./specs/syntax
 import ./spelling
 import ./wrap
 
@@ -72,7 +72,7 @@ fn heading_line(heading: Heading) -> Text {
 
 fn paragraph_lines(content: [Inline], layout: Layout) -> List<Text> {
   proved require spellable.all_content(content)
-  claim every line in result { paragraphs.is_line(line) }
+  claim every line in result { syntax.is_line(line) }
 
   // Each run is wrapped by itself, so it starts a line.
   spec runs = inlines.paragraph_runs(content, layout.by_sentence)

@@ -1,8 +1,8 @@
 // Says what the markup can't express, for claims to use. Each function lists the faults in one part
 // of a page, in reading order.
-import ./obstacles { Reason }
-import ./page { Block, Inline, Page }
-import ./spelling
+import ../obstacles { Reason }
+import ../page { Block, Inline, Page }
+import ../spelling
 
 pub spec data Fault { location: List<u8>, reason: Reason }
 

@@ -1,6 +1,6 @@
 // Says what "the same text and structure" means, for claims to use. A page's reading lists all that
 // a reader meets in it, in order. It leaves out only where one text ends and the next begins.
-import ./page { Block, Inline }
+import ../page { Block, Inline }
 
 pub spec type Sign =
   | byte(u8)

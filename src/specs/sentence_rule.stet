@@ -1,6 +1,6 @@
 // Says what a reader sees of a paragraph, and where its sentences end, for claims to use.
-import ./page { Inline }
-import ./sentences { Seen }
+import ../page { Inline }
+import ../sentences { Seen }
 
 pub spec fn seen_in(content: [Inline]) -> List<Seen> {
   content.flat_map(inline => seen_in_one(inline))

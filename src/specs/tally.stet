@@ -1,6 +1,6 @@
 // Counts a page's faults without their locations, for claims to use, since a repair can move them.
+import ../page { Block, Inline }
 import ./faults
-import ./page { Block, Inline }
 
 pub spec fn of_blocks(blocks: [Block]) -> Int {
   block = blocks.last() else return 0

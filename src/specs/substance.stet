@@ -1,11 +1,11 @@
 // Says what no repair may change, for claims to use. A page's substance lists each of its
 // characters that isn't white space, and each link's target, in reading order.
-import ./page { Block, Inline }
-import ./paragraphs
+import ../page { Block, Inline }
+import ./syntax
 
 pub spec type Mark = character(Int) | target(Text)
 
-pub spec fn is_visible(c: Int) -> Bool { not paragraphs.is_space(c) }
+pub spec fn is_visible(c: Int) -> Bool { not syntax.is_space(c) }
 pub spec fn visible(text: [u8]) -> List<Int> { utf8_chars(text).filter(is_visible) }
 pub spec fn of_text(text: [u8]) -> List<Mark> { visible(text).map(c => Mark.character(c)) }
 

@@ -1,7 +1,7 @@
 // Says what the writer takes for granted, for claims to use: every code span, link target and
 // literal block has a spelling. The search for obstacles shows that, and tidying keeps it true.
-import ./page { Block, Inline }
-import ./spelling
+import ../page { Block, Inline }
+import ../spelling
 
 pub spec fn all_blocks(blocks: [Block]) -> Bool {
   every at in 0..blocks.size {
