@@ -4,8 +4,7 @@ import json
 import ./page { Page }
 import ./problem { Problem }
 
-// The files that the report has to count.
-spec fn is_due(name: [u8]) -> Bool {
+spec fn belongs_in_report(name: [u8]) -> Bool {
   not name.starts_with("._")
     and name.size >= 5
     and name[name.size - 5] == '.'
@@ -19,12 +18,12 @@ spec fn is_due(name: [u8]) -> Bool {
 pub spec fn are_all_in(articles: Path, file_names: [List<u8>]) -> Bool {
   any io.list_names(folder) returned names {
     folder == articles
-      and file_names == names.filter(name => is_due(name.bytes)).map(name => name.bytes)
+      and file_names == names.filter(name => belongs_in_report(name.bytes)).map(name => name.bytes)
   }
 }
 
 pub fn is_article(file_name: Str) -> Bool {
-  claim result == is_due(file_name.bytes)
+  claim result == belongs_in_report(file_name.bytes)
 
   not file_name.starts_with("._") and file_name.bytes.last_items(5).equals_no_case_ascii(".json")
 }

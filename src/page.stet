@@ -6,20 +6,20 @@ import ./spelling
 
 pub data Page { blocks: List<Block> }
 
-pub type Block = heading(Heading) | paragraph(Span) | list(ItemList) | literal(Verbatim)
+pub type Block = heading(Heading) | paragraph(Span) | list(ItemList) | literal(PlainText)
 pub type Level = Int where 1 <= it <= 6  // as in HTML
 pub data Heading { level: Level, content: List<Inline> }
 pub data ItemList { ordered: Bool = false, items: List<List<Block>> }
 
 pub type Inline =
-  | text(Verbatim)
-  | code(Verbatim)
+  | text(PlainText)
+  | code(PlainText)
   | bold(Span)
   | italic(Span)
   | link(Link)
   | line_break
 
-pub data Verbatim { text: Text }
+pub data PlainText { text: Text }
 pub data Span { content: List<Inline> }
 pub data Link { target: Text, content: List<Inline> }
 

@@ -1,7 +1,7 @@
 // Makes the six repairs throughout a page, and finds the obstacles that are left. Both happen in
 // one walk over the original, so that every location is a path into that.
 import ./obstacles { Obstacle }
-import ./page { Block, Heading, Inline, ItemList, Link, Page, Span, Verbatim }
+import ./page { Block, Heading, Inline, ItemList, Link, Page, PlainText, Span }
 import ./spacing
 import ./specs/faults
 import ./specs/substance
@@ -87,12 +87,13 @@ fn Walk.block(edit self, block: Block, previous: read Block?, here: Str) -> Bloc
   match block {
     :heading(heading) if heading.level > obstacles.deepest_heading => {
       @changes.push(Change { location: here, repair: :deep_heading })
-      bold = Inline.bold(Span { content: @prose(heading.content, here) })
+      bold = Inline.bold(Span { content: @whole_content(heading.content, here) })
       proof tally.bold_adds_none(bold)
       :paragraph(Span { content: [bold] })
     }
-    :heading(heading) => :heading(Heading { ..heading, content: @prose(heading.content, here) })
-    :paragraph(span) => :paragraph(Span { content: @prose(span.content, here) })
+    :heading(heading) =>
+      :heading(Heading { ..heading, content: @whole_content(heading.content, here) })
+    :paragraph(span) => :paragraph(Span { content: @whole_content(span.content, here) })
     :list(list) => :list(ItemList { ordered: list.ordered, items: @items(list.items, here) })
     :literal(literal) => {
       proof {
@@ -102,7 +103,7 @@ fn Walk.block(edit self, block: Block, previous: read Block?, here: Str) -> Bloc
         }
       }
 
-      repaired = Block.literal(Verbatim { text: @literal(literal.text, here) })
+      repaired = Block.literal(PlainText { text: @literal(literal.text, here) })
       proof tally.counts_block(repaired, previous, here)
       @remaining.append(obstacles.in_block(repaired, previous, here))
       repaired
@@ -133,7 +134,7 @@ fn Walk.literal(edit self, text: Str, here: Str) -> Text {
 }
 
 // Repairs the whole content of a paragraph or a heading.
-fn Walk.prose(edit self, content: [Inline], here: Str) -> List<Inline> {
+fn Walk.whole_content(edit self, content: [Inline], here: Str) -> List<Inline> {
   claim @remaining.size == old @remaining.size + tally.of_content(result)
 
   repaired = @content(content, here, is_outermost: true)
@@ -187,12 +188,12 @@ fn Walk.inline(edit self, inline: Inline, here: Str, is_first: Bool, is_last: Bo
   }
 }
 
-fn Walk.joined(edit self, text: Str, here: Str, is_first: Bool, is_last: Bool) -> Verbatim {
+fn Walk.joined(edit self, text: Str, here: Str, is_first: Bool, is_last: Bool) -> PlainText {
   proof if faults.in_characters(utf8_chars(text), here.bytes + ".text").is_empty() {
     spacing.faultless_is_clean(utf8_chars(text), here.bytes + ".text")
   }
 
-  Verbatim { text: @noted(:white_space, text, spacing.joined(text, is_first, is_last), here) }
+  PlainText { text: @noted(:white_space, text, spacing.joined(text, is_first, is_last), here) }
 }
 
 // Returns `after`, and lists the repair if it changed the text field of the node at `here`.

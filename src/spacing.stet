@@ -6,14 +6,14 @@ import ./spelling { is_space }
 
 const tab_stop = 8
 
-spec fn is_lost_code(c: Int) -> Bool { c == '\t' or faults.ends_line(c) }
+spec fn is_tab_or_line_ending(c: Int) -> Bool { c == '\t' or faults.ends_line(c) }
 
 pub spec fn is_clean(text: [u8]) -> Bool {
-  every c in utf8_chars(text) { not is_lost_code(c) }
+  every c in utf8_chars(text) { not is_tab_or_line_ending(c) }
 }
 
 pub spec fn is_clean_literal(text: [u8]) -> Bool {
-  every c in utf8_chars(text) { c == '\n' or not is_lost_code(c) }
+  every c in utf8_chars(text) { c == '\n' or not is_tab_or_line_ending(c) }
 }
 
 pub fn with_lf_endings(literal: Str) -> Text {
@@ -151,7 +151,7 @@ proof fn spaces_are_invisible(count: Int) {
 
 pub proof fn faultless_is_clean(characters: [Int], path: [u8]) {
   require faults.in_characters(characters, path).is_empty()
-  claim every c in characters { not is_lost_code(c) }
+  claim every c in characters { not is_tab_or_line_ending(c) }
 
   if characters.size > 0 { faultless_is_clean(characters[..characters.size - 1], path) }
 }
