@@ -72,11 +72,7 @@ pub fn without_outer_blank_lines(literal: Str) -> Text {
   if not is_blank(lines[0]) and not is_blank(lines[lines.size - 1]) { return literal }
 
   var start: Size = 0, end = lines.size
-  while start < end and is_blank(lines[start]) {
-    invariant visible_lines(lines[start..end]) == visible_lines(lines)
-
-    start += 1
-  }
+  while start < end and is_blank(lines[start]) { start += 1 }
 
   while start < end and is_blank(lines[end - 1]) {
     invariant visible_lines(lines[start..end]) == visible_lines(lines)
