@@ -16,7 +16,8 @@ None.
 9. `--repair` lists every change, and makes none to an article that an ordinary run would write. So
    repairing an article again changes nothing.
 10. `--repair` never changes an original, or any other file that was there before it ran.
-11. With `--sentences`, every sentence of a paragraph starts its own line.
+11. With `--sentences`, every sentence of a paragraph starts its own line, unless that would break a
+    code span (rule 1).
 12. No run saves a file that an article links to within ARTICLES, whether or not it exists yet.
 13. Apart from names that begin with `._`, every file directly in ARTICLES that ends in .json, in any
     capitals, is counted in the report.
@@ -26,9 +27,6 @@ None.
 - Articles are taken in order of name, byte by byte, so capitals come first.
 - A name such as Setup.JSON is like any other unreadable article: rule 12 covers its link, its earlier
   file is mentioned, and it has its own row even if there's a Setup.json too.
-- An article with an unknown type is unreadable, since skipping that part could lose content.
-- The limit on depth counts lists and spans together. Apart from README.md's limits, there's none on
-  an article's size, or on its messages.
 - OUT is created if it's missing, and no file is ever removed. An ordinary run replaces a page's file
   whole. An article that's refused keeps its earlier file in OUT, and a message says that it's there.
 - No file is saved through a link in OUT, and such a link never counts as the article that `--repair`

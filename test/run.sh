@@ -1,5 +1,6 @@
 #!/bin/sh
-# Runs the built program, $PROGRAM, on the example articles. It starts in an empty folder.
+# Runs the built program, $PROGRAM, on the example articles, as README.md shows.
+# It starts in an empty folder.
 set -eu
 project=$(dirname "$0")/..
 
@@ -22,6 +23,13 @@ makefile.json: blocks[1].text, line 2, character 1: a tab would turn into spaces
 END
 
 test ! -e help/makefile.help
+diff - help/hours.help <<'END'
+= Opening hours
+
+You can reach the support desk by phone on every working day, from
+09:00 - 17:00, or write to us at any time.
+END
+
 diff - help/templates.help <<'END'
 = Templates
 
