@@ -105,7 +105,11 @@ pub spec fn Job.is_part_of(self, run: Run, articles: Path, out: Path) -> Bool {
     and (@is_misnamed() or @page.bytes + ".json" == @file_name.bytes)
     and @output_name.bytes
       == (if run is :repair { @file_name.bytes } else { @page.bytes + ".help" })
-    and any links.originals_in(into, from, _) returned originals {
-      into == out and from == articles and @is_linked == originals.has(@output_name)
+    and (any io.list_names(folder) returned names { folder == articles and names.has(@file_name) })
+    and any links.originals_in(into, from, names) returned originals {
+      into == out
+        and from == articles
+        and names.has(@file_name)
+        and @is_linked == originals.has(@output_name)
     }
 }
